@@ -1,0 +1,20 @@
+# Notes
+
+## Open questions
+- **How near is "nearby"?** The spec names only above and across the aisle. Here it's the whole bay
+  and the bay that faces it, anything in the same aisle within two bays and two levels, and the same
+  bay and level in the next aisle. A layout can change the two distances, but not below 1.
+- **What if two installed labels already clash?** They can't both keep their numbers and obey the
+  rule. The run is refused, and names every such pair, so that the manager picks which to replace.
+- **Which printer, and which warehouse system?** The spec names neither. Rolls are ZPL for 4 by 2
+  inch labels, and the import file is CSV.
+- **Can one level of a bay hold several locations?** The spec has only aisles, bays and levels, so
+  it holds one. Describe each pallet position as a bay of its own.
+
+## Rules that must always hold
+1. Every real location gets exactly one label, and a missing space or a tunnel gets none.
+2. No two locations have the same code.
+3. Nearby locations never share a check number, or have each other's digits reversed.
+4. A label that's already installed keeps its number.
+5. Labels come off the rolls in the order that they're stuck on, and a high shelf's has an arrow.
+6. The import file says just what the labels say.
