@@ -1,0 +1,114 @@
+// The shape of the warehouse: where its locations are, and the order in which a picker passes them.
+// Everything here is a position that counts from 0, and not a name that a client chose.
+
+// As seen from the front of the aisle, whichever way it's walked.
+pub type Side = left | right
+
+pub data Place {
+  aisle: Size,
+  depth: Size,  // How many bays from the front. Bays that face each other have the same depth.
+  side: Side,
+  level: Size,
+}
+
+// The positions from `start` up to, but not including, `end`.
+pub data Span { start: Size, end: Size }
+
+pub fn Span.has(self, position: Int) -> Bool { @start <= position < @end }
+
+// A box of places on one side of some aisles.
+pub data Block { aisles: Span, depths: Span, side: Side, levels: Span }
+
+pub fn Block.covers(self, place: Place) -> Bool {
+  @aisles.has(place.aisle)
+    and @depths.has(place.depth)
+    and @side == place.side
+    and @levels.has(place.level)
+}
+
+fn Block.places(self) -> Set<Place> {
+  claim every place: Place { result.has(place) == @covers(place) }
+
+  var places = Set<Place>()
+  for aisle in @aisles.start..@aisles.end {
+    invariant every p: Place { places.has(p) == (@covers(p) and p.aisle < aisle) }
+
+    for depth in @depths.start..@depths.end {
+      invariant every p: Place {
+        places.has(p)
+          == (@covers(p) and (p.aisle < aisle or (p.aisle == aisle and p.depth < depth)))
+      }
+
+      for level in @levels.start..@levels.end {
+        invariant every p: Place {
+          places.has(p) == (@covers(p) and (p.aisle, p.depth, p.level) < (aisle, depth, level))
+        }
+
+        places.add(Place { aisle, depth, side: @side, level })
+      }
+    }
+  }
+
+  places
+}
+
+// Blocks may overlap, in one list or between them.
+pub data Racks { built: List<Block> = [], missing: List<Block> = [], tunnels: List<Block> = [] }
+
+pub spec fn Racks.is_real(self, place: Place) -> Bool {
+  @built.any(block => block.covers(place))
+    and not @missing.any(block => block.covers(place))
+    and not @tunnels.any(block => block.covers(place))
+}
+
+fn places_in(blocks: [Block]) -> Set<Place> {
+  claim every place: Place {
+    result.has(place) == blocks.any(block => block.covers(place))
+  }
+
+  var places = Set<Place>()
+  for at, block in blocks {
+    invariant every p: Place { places.has(p) == blocks[..at].any(done => done.covers(p)) }
+
+    places.add_all(block.places())
+  }
+
+  places
+}
+
+fn Racks.real_places(self) -> Set<Place> {
+  claim every place: Place { result.has(place) == @is_real(place) }
+
+  places_in(@built).difference(places_in(@missing)).difference(places_in(@tunnels))
+}
+
+// A snake goes up one aisle and back down the next. One way goes up every aisle from the front.
+pub type Walk = snake | one_way
+
+// An aisle that has no locations isn't walked, so the snake doesn't turn for it.
+fn aisles_walked_back(places: Set<Place>, walk: Walk) -> Set<Size> {
+  var backward = Set<Size>()
+  if walk == :one_way { return backward }
+  var aisles = Set<Size>()
+  for place in places { aisles.add(place.aisle) }
+  for turn, aisle in aisles.keys().sorted() {
+    if turn % 2 == 1 { backward.add(aisle) }
+  }
+
+  backward
+}
+
+// Goes aisle by aisle and bay by bay, the left side before the right, and from the floor up.
+pub fn Racks.in_walking_order(self, walk: Walk) -> List<Place> {
+  claim every place: Place { result.has(place) == @is_real(place) }
+  claim every i in 0..result.size {
+    every j in 0..i { result[i] != result[j] }
+  }
+
+  places = @real_places()
+  backward = aisles_walked_back(places, walk)
+  places.keys().sorted_by(place => {
+    progress = if backward.has(place.aisle) { -place.depth } else { Int(place.depth) }
+    (place.aisle, progress, Int(place.side), place.level)
+  })
+}
