@@ -1,0 +1,153 @@
+// What the client calls each place: the names of aisles and levels, the numbers of bays, and the
+// pattern that joins them into a code.
+import ./racks { Place, Side, Span }
+
+// Either the two sides of an aisle take turns, as houses in a street do, or each counts from 1.
+pub table Numbering | word: Str {
+  odd_left          | "odd-left"
+  odd_right         | "odd-right"
+  per_side          | "per-side"
+}
+
+pub type Bay = Size where it >= 1
+
+pub fn Numbering.bay(self, side: Side, depth: Size) -> Int {
+  match (self, side) {
+    (:per_side, _) => depth + 1
+    (:odd_left, :left) | (:odd_right, :right) => 2 * depth + 1
+    (:odd_left, :right) | (:odd_right, :left) => 2 * depth + 2
+  }
+}
+
+// Returns where the bays from `first` to `last` are on one side. It may have none of them.
+pub fn Numbering.depths(self, side: Side, first: Bay, last: Bay) -> Span {
+  claim every depth: Size { result.has(depth) == (first <= @bay(side, depth) <= last) }
+
+  match (self, side) {
+    (:per_side, _) => Span { start: first - 1, end: last }
+    (:odd_left, :left) | (:odd_right, :right) => Span { start: first / 2, end: (last + 1) / 2 }
+    (:odd_left, :right) | (:odd_right, :left) => Span { start: (first - 1) / 2, end: last / 2 }
+  }
+}
+
+pub type Piece = literal(Text) | aisle | side | bay(width: Int) | level
+
+pub data Naming {
+  aisles: List<Text>,  // In the order that they stand in.
+  levels: List<Text>,  // From the floor up.
+  left: Text = "L",
+  right: Text = "R",
+  numbering: Numbering = :odd_left,
+  pattern: List<Piece>,
+}
+
+pub fn Naming.code(self, place: Place) -> Text {
+  var code = ""
+  for piece in @pattern {
+    match piece {
+      :literal(text) => code.add(text)
+      :aisle => code.add(@aisles[place.aisle])
+      :side => code.add(if place.side == :left { @left } else { @right })
+      :bay(width) => code.add(@bay(place).zero_pad(width))
+      :level => code.add(@levels[place.level])
+    }
+  }
+
+  code
+}
+
+pub fn Naming.bay(self, place: Place) -> Int { @numbering.bay(place.side, place.depth) }
+
+// Says where a place is without using its code, which may be what's wrong.
+pub fn Naming.describe(self, place: Place) -> Text {
+  "aisle {@aisles[place.aisle]} {place.side.name} bay {@bay(place)} level {@levels[place.level]}"
+}
+
+// A mistake in what the manager wrote.
+pub data Mistake { message: Text }
+
+pub fn is_name(word: Str) -> Bool {
+  not word.is_empty() and word.bytes.all(byte => byte.is_letter() or byte.is_digit())
+}
+
+// Expands one name, or a range such as 01-12, A-F or P1-P20, which may count down.
+pub fn expand_names(word: Str) -> List<Text> {
+  (first, rest) = word.cut('-')
+  last = rest else first
+  if not is_name(first) or not is_name(last) {
+    fail Mistake { message: "'{word}' isn't a name of letters and digits, or a range of them" }
+  }
+
+  if first == last { return [first] }
+  names = count_numbers(first, last) else count_letters(first, last)
+  names else fail Mistake { message: "can't count from {first} to {last}" }
+}
+
+// Keeps the leading zeros of the lower end, as in 08, 09, 10.
+fn count_numbers(first: Str, last: Str) -> List<Text>? {
+  (prefix, from_digits) = split_number(first)
+  (last_prefix, to_digits) = split_number(last)
+  from = try from_digits.to_int()
+  to = try to_digits.to_int()
+  width = min(from_digits.size, to_digits.size)
+  is_spelled_alike = prefix == last_prefix
+    and from.zero_pad(width) == from_digits
+    and to.zero_pad(width) == to_digits
+  if not is_spelled_alike { return none }
+  count(from, to).map(number => "{prefix}{number.zero_pad(width)}")
+}
+
+fn split_number(name: Str) -> (Str, Str) {
+  var at = name.size
+  while at > 0 and name[at - 1].is_digit() { at -= 1 }
+  (name[..at], name[at..])
+}
+
+// Only the last letter changes, as in AA-AD.
+fn count_letters(first: Str, last: Str) -> List<Text>? {
+  prefix = first[..first.size - 1]
+  if last[..last.size - 1] != prefix { return none }
+  (from, to) = (first[first.size - 1], last[last.size - 1])
+  if (from, to) is not ('A'..='Z', 'A'..='Z') | ('a'..='z', 'a'..='z') { return none }
+  count(from, to).map(letter => "{prefix}{Char(u8(letter))}")
+}
+
+fn count(from: Int, to: Int) -> List<Int> {
+  var numbers = List<Int>()
+  for number in min(from, to)..=max(from, to) { numbers.push(number) }
+  if from > to { numbers.reverse() }
+  numbers
+}
+
+// A printer reads some other characters as commands, such as ^, ~ and >.
+const punctuation = ascii_set(" -_./:+")
+
+// Reads a pattern such as ACME-{aisle}-{bay:2}-{level}.
+pub fn parse_pattern(text: Str) -> List<Piece> {
+  var pieces = List<Piece>(), rest = text
+  loop {
+    (literal, after) = rest.cut('{')
+    if not literal.bytes.all(byte => byte.is_letter() or byte.is_digit() or punctuation.has(byte)) {
+      fail Mistake { message: "a code can only have A-Z, a-z, 0-9, spaces and - _ . / : +" }
+    }
+
+    if not literal.is_empty() { pieces.push(:literal(literal)) }
+    opened = after else return pieces
+    (field, some(next)) = opened.cut('}') else fail Mistake { message: "a \{ isn't closed" }
+    pieces.push(parse_field(field))
+    rest = next
+  }
+}
+
+fn parse_field(field: Str) -> Piece {
+  match field.cut(':') {
+    ("aisle", none) => :aisle
+    ("side", none) => :side
+    ("level", none) => :level
+    ("bay", none) => :bay(1)
+    ("bay", some(digit)) if digit.to_int() is some(width) and 1 <= width <= 9 => :bay(width)
+    else => fail Mistake {
+      message: "\{{field}} isn't \{aisle}, \{side}, \{level}, \{bay}, or \{bay:1} to \{bay:9}",
+    }
+  }
+}

@@ -1,0 +1,39 @@
+import ./racks { Place }
+
+fn names(word: Str) -> Text { expand_names(word).join(" ") }
+
+test "a range counts numbers or letters, up or down" {
+  expect names("Dock") == "Dock"
+  expect names("08-11") == "08 09 10 11"
+  expect names("P8-P10") == "P8 P9 P10"
+  expect names("10-8") == "10 9 8"
+  expect names("AA-AC") == "AA AB AC"
+  expect names("c-a") == "c b a"
+}
+
+test "a range whose ends don't match is refused" {
+  word = each("A-3", "A1-B3", "A-c", "AY-BB", "1-03", "A-", "-", "A-B-C", "É")
+  expect expand_names(word) fails Mistake { .. }
+}
+
+fn code(pattern: Str, numbering: Numbering) -> Text {
+  naming = Naming {
+    aisles: ["01", "02"],
+    levels: ["A", "B", "C"],
+    numbering,
+    pattern: parse_pattern(pattern),
+  }
+
+  naming.code(Place { aisle: 1, depth: 5, side: :right, level: 2 })
+}
+
+test "a pattern makes a code" {
+  expect code(`ACME-{aisle}-{bay:3}-{level}`, :odd_left) == "ACME-02-012-C"
+  expect code(`{aisle}{bay}{level}`, :odd_right) == "0211C"
+  expect code(`{level} {aisle}{side}.{bay:2}/X`, :per_side) == "C 02R.06/X"
+}
+
+test "a pattern with an unknown field or a printer's command is refused" {
+  pattern = each(`{row}`, `{aisle`, `{aisle}}`, `{bay:0}`, `{level:2}`, `^XZ{bay}`, `>{bay}`, `é`)
+  expect parse_pattern(pattern) fails Mistake { .. }
+}
