@@ -16,6 +16,11 @@ pub data Span { start: Size, end: Size }
 
 pub fn Span.has(self, position: Int) -> Bool { @start <= position < @end }
 
+fn Span.overlap(self, other: Span) -> Span? {
+  common = Span { start: max(@start, other.start), end: min(@end, other.end) }
+  if common.start < common.end { common } else { none }
+}
+
 // A box of places on one side of some aisles.
 pub data Block { aisles: Span, depths: Span, side: Side, levels: Span }
 
@@ -24,6 +29,20 @@ pub fn Block.covers(self, place: Place) -> Bool {
     and @depths.has(place.depth)
     and @side == place.side
     and @levels.has(place.level)
+}
+
+pub fn Block.overlap(self, other: Block) -> Block? {
+  claim every place: Place {
+    (result is some(common) and common.covers(place)) == (@covers(place) and other.covers(place))
+  }
+
+  if @side != other.side { return none }
+  Block {
+    aisles: try @aisles.overlap(other.aisles),
+    depths: try @depths.overlap(other.depths),
+    side: @side,
+    levels: try @levels.overlap(other.levels),
+  }
 }
 
 fn Block.places(self) -> Set<Place> {

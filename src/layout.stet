@@ -1,0 +1,212 @@
+// Reads the manager's layout file. Each line begins with a keyword, and they can be in any order.
+import ./naming { Bay, Mistake, Naming, Numbering }
+import ./racks { Block, Racks, Side, Span, Walk }
+
+pub data Layout { naming: Naming, racks: Racks = Racks {}, walk: Walk = :snake }
+
+// `line` is none if the mistake is something that the file leaves out.
+pub data LayoutError { line: Int?, message: Text }
+
+table Keyword | can_repeat: Bool {
+  aisles      | false
+  levels      | false
+  sides       | false
+  numbering   | false
+  pattern     | false
+  walk        | false
+  rack        | true
+  missing     | true
+  tunnel      | true
+}
+
+// Racks refer to the names, and gaps to the racks, so the lines are read in this order.
+table stage(keyword: Keyword) -> Int {
+  :rack               => 1
+  :missing or :tunnel => 2
+  else                => 0
+}
+
+type Line { number: Int, keyword: Keyword, words: List<Text> }
+
+pub fn parse(text: Str) -> Layout {
+  lines = read_lines(text)
+  for needed in [Keyword.aisles, :levels, :pattern, :rack] {
+    if not lines.any(line => line.keyword == needed) {
+      fail LayoutError { line: none, message: "there's no '{needed.name}' line" }
+    }
+  }
+
+  var layout = Layout { naming: Naming { aisles: [], levels: [], pattern: [] } }
+  for line in lines.sorted_by(line => stage(line.keyword)) {
+    layout.apply(line.keyword, line.words) catch Mistake { message } {
+      fail LayoutError { line: line.number, message }
+    }
+  }
+
+  layout
+}
+
+fn read_lines(text: Str) -> List<Line> {
+  var lines = List<Line>()
+  for index, line in text.trim_prefix("\u{feff}").lines() {
+    number = index + 1
+    var words: List<Text> = line.words().map(word => "{word}")
+    if words.find_where(word => word.starts_with("#")) is some(comment) { words.truncate(comment) }
+    if words.is_empty() { continue }
+    first = words.remove(0)
+    keyword = Keyword.from_name(first) else {
+      known = Keyword.all.map(each => each.name).join(", ")
+      fail LayoutError { line: number, message: "'{first}' isn't one of: {known}" }
+    }
+
+    if words.is_empty() {
+      fail LayoutError { line: number, message: "'{first}' needs something after it" }
+    }
+
+    if not keyword.can_repeat
+        and lines.first_where(each => each.keyword == keyword) is some(other) {
+      fail LayoutError { line: number, message: "'{first}' is already on line {other.number}" }
+    }
+
+    lines.push(Line { number, keyword, words })
+  }
+
+  lines
+}
+
+fn Layout.apply(edit self, keyword: Keyword, words: [Text]) {
+  value = words.join(" ")
+  match keyword {
+    :aisles => @naming.aisles = read_names(words)
+    :levels => @naming.levels = read_names(words)
+    :sides => {
+      [left, right] = read_names(words) else fail expected("two names, as in 'sides L R'")
+      @naming.left = left
+      @naming.right = right
+    }
+    :numbering => {
+      @naming.numbering = Numbering.all.first_where(numbering => numbering.word == value)
+        else fail expected("odd-left, odd-right or per-side")
+    }
+    :pattern => @naming.pattern = naming.parse_pattern(value)
+    :walk => @walk = match value {
+      "snake" => :snake
+      "one-way" => :one_way
+      else => fail expected("snake or one-way")
+    }
+    :rack => @add_rack(read_area(words, @naming))
+    :missing => @racks.missing.append(@gap(read_area(words, @naming)))
+    :tunnel => @add_tunnel(read_area(words, @naming))
+  }
+}
+
+fn expected(what: Str) -> Mistake { Mistake { message: "expected {what}" } }
+
+fn read_names(words: [Text]) -> List<Text> {
+  names = words.flat_map(word => naming.expand_names(word))
+  var seen = Set<Text>()
+  for name in names {
+    if not seen.add(name.upper_ascii()) { fail Mistake { message: "'{name}' is named twice" } }
+  }
+
+  names
+}
+
+// The part of the warehouse that a line picks out. What it doesn't mention is taken whole.
+type Area {
+  aisles: Span? = none,
+  side: Side? = none,
+  bays: (Bay, Bay)? = none,
+  levels: Span? = none,
+}
+
+fn read_area(words: [Text], names: Naming) -> Area {
+  var area = Area {}
+  for pair in words.chunks(2) {
+    [part, value] = pair else fail expected("a value after '{pair[0]}'")
+    match part {
+      "aisle" | "aisles" if area.aisles is none => {
+        area.aisles = read_span(value, names.aisles, "aisles")
+      }
+      "side" if area.side is none => {
+        area.side = Side.from_name(value) else fail expected("left or right after 'side'")
+      }
+      "bay" | "bays" if area.bays is none => area.bays = read_bays(value)
+      "level" | "levels" if area.levels is none => {
+        area.levels = read_span(value, names.levels, "levels")
+      }
+      else => fail expected("aisle, side, bay and level once each at most, but found '{part}'")
+    }
+  }
+
+  area
+}
+
+// Reads one name, or a range of all that stand between two names.
+fn read_span(word: Str, names: [Text], what: Str) -> Span {
+  (first, last) = word.cut('-')
+  from = position_of(first, names, what)
+  to = position_of(last else first, names, what)
+  Span { start: min(from, to), end: max(from, to) + 1 }
+}
+
+fn position_of(name: Str, names: [Text], what: Str) -> Size {
+  names.find_where(each => each == name)
+    else fail Mistake { message: "'{name}' isn't on the '{what}' line" }
+}
+
+fn read_bays(word: Str) -> (Bay, Bay) {
+  (first, last) = word.cut('-')
+  from = read_bay(first)
+  to = read_bay(last else first)
+  (min(from, to), max(from, to))
+}
+
+fn read_bay(word: Str) -> Bay {
+  if word.parse_digits(10) is some(number) and Bay.of(number) is some(bay) { return bay }
+  fail expected("a bay number from 1 up, but found '{word}'")
+}
+
+// Returns a block for each side that the area has bays on.
+fn Area.blocks(self, names: Naming) -> List<Block> {
+  var blocks = List<Block>()
+  (first, last) = @bays else (1, Size.largest())
+  for side in Side.all {
+    depths = names.numbering.depths(side, first, last)
+    if (@side is some(only) and only != side) or depths.start >= depths.end { continue }
+    blocks.push(Block {
+      aisles: @aisles else Span { start: 0, end: names.aisles.size },
+      depths,
+      side,
+      levels: @levels else Span { start: 0, end: names.levels.size },
+    })
+  }
+
+  blocks
+}
+
+fn Layout.add_rack(edit self, area: Area) {
+  if area.bays is none { fail expected("the rack's bays, as in 'rack bays 1-20'") }
+  blocks = area.blocks(@naming)
+  if blocks.is_empty() {
+    fail Mistake { message: "that bay is on the other side of the aisle" }
+  }
+
+  @racks.built.append(blocks)
+}
+
+// Returns the parts of the racks that the area takes out. If there are none, the manager meant some
+// other place, which would get labels that it shouldn't have.
+fn Layout.gap(self, area: Area) -> List<Block> {
+  gap = area.blocks(@naming).flat_map(block => @racks.built.filter_map(rack => rack.overlap(block)))
+  if gap.is_empty() { fail Mistake { message: "there's no rack there" } }
+  gap
+}
+
+fn Layout.add_tunnel(edit self, area: Area) {
+  if area.bays is none or area.levels?.start != 0 {
+    fail expected("a tunnel's bays, and its levels from the floor up")
+  }
+
+  @racks.tunnels.append(@gap(area))
+}

@@ -1,0 +1,66 @@
+const start = "aisles 01-03\nlevels A-C\npattern \{aisle}\{side}\{bay}\{level}\n"
+
+fn codes(lines: Str) -> Text {
+  layout = parse(start + lines)
+  layout.racks.in_walking_order(layout.walk).map(place => layout.naming.code(place)).join(" ")
+}
+
+fn refusal(text: Str) -> Text {
+  _ = parse(text) catch e { return "{e.line else 0}: {e.message}" }
+  "accepted"
+}
+
+test "a rack takes all of what its line doesn't mention" {
+  expect codes("rack aisle 02 bays 1-2") == "02L1A 02L1B 02L1C 02R2A 02R2B 02R2C"
+  expect codes("rack bay 4 level B") == "01R4B 02R4B 03R4B"
+  expect codes("rack aisle 01 side left bays 2-6 level A") == "01L3A 01L5A"
+}
+
+test "the numbering, the sides' names and the walk can be chosen" {
+  rack = "rack aisles 01-02 bays 1-2 level A\n"
+  expect codes("{rack}numbering odd-right") == "01L2A 01R1A 02L2A 02R1A"
+  expect codes("{rack}numbering per-side\nsides N S\nwalk one-way")
+    == "01N1A 01S1A 01N2A 01S2A 02N1A 02S1A 02N2A 02S2A"
+}
+
+test "missing spaces and tunnels come out, whichever line is first" {
+  expect codes("missing side right\ntunnel bay 3 levels A-B\nrack aisle 01 bays 1-4\nmissing bay 1")
+    == "01L3C"
+}
+
+test "comments, blank lines, CR LF and a byte-order mark are ignored" {
+  text = "\u{feff}# Acme\r\n\r\n  aisles 1 # one\r\nlevels\tA\r\npattern \{bay}\r\nrack bay 1"
+  expect parse(text).naming.aisles == ["1"]
+}
+
+test "a mistake is refused with its line" {
+  (line, message) = each(
+    ("rack", "'rack' needs something after it"),
+    ("levels A", "'levels' is already on line 2"),
+    ("sides L l", "'l' is named twice"),
+    ("sides L", "expected two names, as in 'sides L R'"),
+    ("numbering odd", "expected odd-left, odd-right or per-side"),
+    ("walk back", "expected snake or one-way"),
+    ("rack aisle 01", "expected the rack's bays, as in 'rack bays 1-20'"),
+    ("rack side left bay 2", "that bay is on the other side of the aisle"),
+    ("rack bays 0-4", "expected a bay number from 1 up, but found '0'"),
+    ("missing aisle 1", "'1' isn't on the 'aisles' line"),
+    ("missing level A-D", "'D' isn't on the 'levels' line"),
+    ("missing bay", "expected a value after 'bay'"),
+    ("missing side up", "expected left or right after 'side'"),
+    (
+      "missing bay 1 bay 2",
+      "expected aisle, side, bay and level once each at most, but found 'bay'",
+    ),
+    ("missing bay 5", "there's no rack there"),
+    ("tunnel bay 1", "expected a tunnel's bays, and its levels from the floor up"),
+    ("tunnel bay 1 level B", "expected a tunnel's bays, and its levels from the floor up"),
+  )
+  expect refusal("{start}rack bays 1-4\n{line}") == "5: {message}"
+}
+
+test "an unknown keyword, or a line that's left out, is refused" {
+  expect refusal("{start}shelf 4").starts_with("4: 'shelf' isn't one of: aisles, levels, ")
+  expect refusal(start) == "0: there's no 'rack' line"
+  expect refusal("") == "0: there's no 'aisles' line"
+}
