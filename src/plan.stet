@@ -1,0 +1,72 @@
+// Works out every location of a layout. Each output is written from this one list.
+import ./layout { Layout }
+import ./naming { Naming }
+import ./racks { Place }
+
+pub data Location { place: Place, code: Text }
+
+// Why a layout that reads well can't be labeled.
+pub type Refusal = no_locations | same_code(code: Text, first: Place, second: Place)
+
+// Returns the locations in walking order.
+pub fn make(layout: Layout) -> List<Location> {
+  // Every real place is listed once, and nothing else is.
+  claim if succeeds {
+    every place: Place {
+      result.any(each => each.place == place) == layout.racks.is_real(place)
+    }
+  }
+
+  claim if succeeds {
+    every i in 0..result.size {
+      every j in 0..i { result[i].place != result[j].place }
+    }
+  }
+
+  // No two have the same code.
+  claim if succeeds {
+    every i in 0..result.size {
+      every j in 0..i { result[i].code != result[j].code }
+    }
+  }
+
+  places = layout.racks.in_walking_order(layout.walk)
+  if places.is_empty() { fail Refusal.no_locations }
+  codes = unique_codes(places, layout.naming)
+  List.filled_by(places.size, at => Location { place: places[at], code: codes[at] })
+}
+
+// Many warehouse systems ignore case, so codes that differ only in that count as the same.
+fn unique_codes(places: [Place], naming: Naming) -> List<Text> {
+  claim if succeeds { result.size == places.size }
+  claim if succeeds {
+    every i in 0..result.size {
+      every j in 0..i { result[i] != result[j] }
+    }
+  }
+
+  var codes = List<Text>(), owners = Map<Text, Place>()
+  for at, place in places {
+    invariant codes.size == at and every code in codes { owners.has(code.upper_ascii()) }
+    invariant every i in 0..at {
+      every j in 0..i { codes[i] != codes[j] }
+    }
+
+    code = naming.code(place)
+    key = code.upper_ascii()
+    if owners.get(key) is some(first) { fail Refusal.same_code(code, first, place) }
+    owners[key] = place
+    codes.push(code)
+  }
+
+  codes
+}
+
+pub fn Refusal.explain(self, naming: Naming) -> Text {
+  match self {
+    :no_locations => "the missing spaces and tunnels leave no locations"
+    :same_code(code, first, second) => {
+      "{naming.describe(first)} and {naming.describe(second)} would both be {code}: change the pattern"
+    }
+  }
+}

@@ -1,0 +1,24 @@
+// The locations as tables, for people and for other programs.
+import unicode
+import ./naming { Naming }
+import ./plan { Location }
+
+const columns: List<Text> = ["sequence", "location", "aisle", "side", "bay", "level"]
+
+fn row(sequence: Int, location: Location, naming: Naming) -> List<Text> {
+  place = location.place
+  [
+    "{sequence}",
+    location.code,
+    naming.aisles[place.aisle],
+    place.side.name,
+    "{naming.bay(place)}",
+    naming.levels[place.level],
+  ]
+}
+
+pub fn listing(locations: [Location], naming: Naming) -> Text {
+  var rows: List<List<Text>> = [columns]
+  for at, location in locations { rows.push(row(at + 1, location, naming)) }
+  unicode.format_table(rows, [])
+}
