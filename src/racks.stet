@@ -45,10 +45,10 @@ pub fn Block.overlap(self, other: Block) -> Block? {
   }
 }
 
-fn Block.places(self) -> Set<Place> {
+pub fn Block.places(self) -> List<Place> {
   claim every place: Place { result.has(place) == @covers(place) }
 
-  var places = Set<Place>()
+  var places = List<Place>()
   for aisle in @aisles.start..@aisles.end {
     invariant every p: Place { places.has(p) == (@covers(p) and p.aisle < aisle) }
 
@@ -63,7 +63,7 @@ fn Block.places(self) -> Set<Place> {
           places.has(p) == (@covers(p) and (p.aisle, p.depth, p.level) < (aisle, depth, level))
         }
 
-        places.add(Place { aisle, depth, side: @side, level })
+        places.push(Place { aisle, depth, side: @side, level })
       }
     }
   }
@@ -89,7 +89,7 @@ fn places_in(blocks: [Block]) -> Set<Place> {
   for at, block in blocks {
     invariant every p: Place { places.has(p) == blocks[..at].any(done => done.covers(p)) }
 
-    places.add_all(block.places())
+    places.extend(block.places())
   }
 
   places

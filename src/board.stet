@@ -1,0 +1,122 @@
+// The check numbers that have been given out so far. No way of filling a Board can put two that
+// clash near each other.
+import ./racks { Block, Place, Side, Span }
+import ./spoken { Check, clash }
+
+pub type Distance = Size where it >= 1
+
+// How far apart two places in one aisle can be, and still be mistaken for each other.
+pub data Nearby { bays: Distance = 2, levels: Distance = 2 }
+
+// The side never matters, so whatever is nearby on one side is nearby across the aisle too.
+pub spec fn are_nearby(a: Place, b: Place, nearby: Nearby) -> Bool {
+  bays_apart = (a.depth - b.depth).abs()
+  levels_apart = (a.level - b.level).abs()
+  if a.aisle == b.aisle {
+    bays_apart == 0 or (bays_apart <= nearby.bays and levels_apart <= nearby.levels)
+  } else {
+    (a.aisle - b.aisle).abs() == 1 and bays_apart == 0 and levels_apart == 0
+  }
+}
+
+pub type Board {
+  pub readonly nearby: Nearby,
+  pub readonly checks: Map<Place, Check> = Map(),
+  extent: Extent = Extent {},
+}
+  claim every a, one in @checks {
+    every b, other in @checks {
+      if a != b and are_nearby(a, b, @nearby) { not clash(one, other) }
+    }
+  }
+  claim every place, _ in @checks { @extent.holds(place) }
+
+// How far the numbered places reach, so that a search for neighbors can stop there.
+type Extent { aisles: Size = 0, depths: Size = 0, levels: Size = 0 }
+
+spec fn Extent.holds(self, place: Place) -> Bool {
+  place.aisle < @aisles and place.depth < @depths and place.level < @levels
+}
+
+pub fn Board.new(nearby: Nearby) -> Board {
+  claim result.nearby == nearby and result.checks.is_empty()
+
+  Board { nearby }
+}
+
+fn around(position: Size, distance: Size, end: Size) -> Span {
+  Span { start: max(position - distance, 0), end: min(position + distance + 1, end) }
+}
+
+// The whole bay, the bays on either side of it, and the same spot in the aisles on either side.
+fn Board.neighborhood(self, place: Place) -> List<Block> {
+  claim every other: Place {
+    result.any(block => block.covers(other))
+      == (@extent.holds(other) and are_nearby(place, other, @nearby))
+  }
+
+  spot = Block {
+    aisles: around(place.aisle, 0, @extent.aisles),
+    depths: around(place.depth, 0, @extent.depths),
+    side: :left,
+    levels: around(place.level, 0, @extent.levels),
+  }
+
+  bay = Block { ..spot, levels: Span { start: 0, end: @extent.levels } }
+  along = Block {
+    ..spot,
+    depths: around(place.depth, @nearby.bays, @extent.depths),
+    levels: around(place.level, @nearby.levels, @extent.levels),
+  }
+
+  next_aisles = Block { ..spot, aisles: around(place.aisle, 1, @extent.aisles) }
+  [
+    bay,
+    along,
+    next_aisles,
+    Block { ..bay, side: :right },
+    Block { ..along, side: :right },
+    Block { ..next_aisles, side: :right },
+  ]
+}
+
+pub data Neighbor { place: Place, check: Check }
+
+// Returns the numbered places near this one. Some are listed more than once.
+pub fn Board.neighbors(self, place: Place) -> List<Neighbor> {
+  claim every other, check in @checks {
+    if other != place and are_nearby(place, other, @nearby) {
+      result.has(Neighbor { place: other, check })
+    }
+  }
+
+  claim every each in result {
+    each.place != place
+      and are_nearby(place, each.place, @nearby)
+      and @checks.get(each.place) == each.check
+  }
+
+  @neighborhood(place).flat_map(block => block.places()).filter_map(other => {
+    if other == place { return none }
+    Neighbor { place: other, check: try @checks.get(other) }
+  })
+}
+
+pub fn Board.put(edit self, place: Place, check: Check) {
+  proved require every other, taken in @checks {
+    if other != place and are_nearby(place, other, @nearby) { not clash(check, taken) }
+  }
+
+  claim @nearby == old @nearby and @checks.get(place) == check
+  claim every other: Place {
+    other == place or @checks.get(other) == (old @checks).get(other)
+  }
+
+  @extent = Extent {
+    aisles: max(@extent.aisles, place.aisle + 1),
+    depths: max(@extent.depths, place.depth + 1),
+    levels: max(@extent.levels, place.level + 1),
+  }
+
+  @checks[place] = check
+}

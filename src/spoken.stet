@@ -1,0 +1,74 @@
+// Check numbers, and the ways in which one can be taken for another.
+
+pub type Digit = u8 where it <= 9
+pub type Length = Int where 2 <= it <= 3
+
+// The digits are kept apart, since 07 isn't 007, and 70 is 07 reversed.
+pub type Check = two(Digit, Digit) | three(Digit, Digit, Digit)
+
+pub fn Check.spelled(self) -> Text {
+  match self {
+    :two(a, b) => "{a}{b}"
+    :three(a, b, c) => "{a}{b}{c}"
+  }
+}
+
+// The same digits, in the same order or the opposite one.
+pub spec fn clash(one: Check, other: Check) -> Bool {
+  match (one, other) {
+    (:two(a, b), :two(x, y)) => (a == x and b == y) or (a == y and b == x)
+    (:three(a, b, c), :three(x, y, z)) => b == y and ((a == x and c == z) or (a == z and c == x))
+    else => false
+  }
+}
+
+pub fn Check.reversed(self) -> Check {
+  match self {
+    :two(a, b) => :two(b, a)
+    :three(a, b, c) => :three(c, b, a)
+  }
+}
+
+pub fn Check.clashes_with(self, other: Check) -> Bool {
+  claim result == clash(self, other)
+
+  self == other or @reversed() == other
+}
+
+// Whether they'd be said with a word in common, as 47 and 42 are, or 47 and 87.
+pub fn Check.shares_a_digit_with(self, other: Check) -> Bool {
+  match (self, other) {
+    (:two(a, b), :two(x, y)) => a == x or b == y
+    (:three(a, b, c), :three(x, y, z)) => a == x or b == y or c == z
+    else => false
+  }
+}
+
+// Over the noise of a warehouse, thirteen is heard as thirty, and so on up to ninety.
+pub fn Check.sounds_like(self, other: Check) -> Bool {
+  is_teen_of(self, other) or is_teen_of(other, self)
+}
+
+fn is_teen_of(teen: Check, tens: Check) -> Bool {
+  match (teen, tens) {
+    (:two(1, a), :two(x, 0)) => a == x and a >= 3
+    (:three(a, 1, b), :three(x, y, 0)) => a == x and b == y and b >= 3
+    else => false
+  }
+}
+
+// The numbers for new labels. None begins with 0, which a spreadsheet would drop.
+pub fn pool(length: Length) -> List<Check> {
+  var checks = List<Check>()
+  for a in 1..=9 {
+    for b in 0..=9 {
+      if length == 2 {
+        checks.push(:two(u8(a), u8(b)))
+      } else {
+        for c in 0..=9 { checks.push(:three(u8(a), u8(b), u8(c))) }
+      }
+    }
+  }
+
+  checks
+}
