@@ -1,0 +1,58 @@
+import ./board { Board, Nearby }
+import ./racks { Block, Place, Racks, Side, Span }
+import ./spoken { Check }
+
+fn warehouse(aisles: Size, depths: Size, levels: Size) -> List<Place> {
+  built = Side.all.map(side => Block {
+    aisles: Span { start: 0, end: aisles },
+    depths: Span { start: 0, end: depths },
+    side,
+    levels: Span { start: 0, end: levels },
+  })
+
+  Racks { built }.in_walking_order(:snake)
+}
+
+fn numbers(places: [Place], rules: Rules) -> Map<Place, Check> {
+  var board = Board.new(rules.nearby)
+  fill(edit board, places, rules)
+  board.checks
+}
+
+test "in an ordinary warehouse, places that are one step apart have no digit in common" {
+  checks = numbers(warehouse(4, 25, 6), Rules { length: each(2, 3), seed: each(1, 2, 3) })
+  for place, check in checks {
+    above = Place { ..place, level: place.level + 1 }
+    beside = Place { ..place, depth: place.depth + 1 }
+    across = Place { ..place, side: if place.side == :left { :right } else { :left } }
+    for other in [above, beside, across] {
+      theirs = (checks.get(other) else continue).spelled()
+      for at, digit in check.spelled().bytes { expect digit != theirs[at] }
+    }
+  }
+}
+
+test "in an ordinary warehouse, no number is near one that sounds like it" {
+  var board = Board.new(Nearby {})
+  fill(edit board, warehouse(4, 25, 6), Rules {})
+  for place, check in board.checks {
+    expect not board.neighbors(place).any(neighbor => check.sounds_like(neighbor.check))
+  }
+}
+
+test "every number gets used, and the seed decides where" {
+  places = warehouse(4, 25, 6)
+  first = numbers(places, Rules {})
+  expect Set.of(first.values()).size == 90
+  expect first == numbers(places, Rules {})
+  other = numbers(places, Rules { seed: 2 })
+  expect first.count((place, check) => other[place] == check) < places.size / 20
+}
+
+// Two digits make 54 numbers of which none clash, and a bay and the one across need two a level.
+test "two digits run out only in very tall racks, where three don't" {
+  expect numbers(warehouse(3, 20, 16), Rules {}).size == 3 * 20 * 16 * 2
+  expect numbers(warehouse(1, 1, 27), Rules {}).size == 54
+  expect numbers(warehouse(1, 1, 28), Rules {}) fails NoNumberLeft { .. }
+  expect numbers(warehouse(2, 5, 60), Rules { length: 3 }).size == 2 * 5 * 60 * 2
+}
