@@ -1,8 +1,16 @@
 // Reads the manager's layout file. Each line begins with a keyword, and they can be in any order.
+import ./board { Distance, Nearby }
+import ./checks
 import ./naming { Bay, Mistake, Naming, Numbering }
 import ./racks { Block, Racks, Side, Span, Walk }
+import ./spoken
 
-pub data Layout { naming: Naming, racks: Racks = Racks {}, walk: Walk = :snake }
+pub data Layout {
+  naming: Naming,
+  racks: Racks = Racks {},
+  walk: Walk = :snake,
+  checks: checks.Rules = checks.Rules {},
+}
 
 // `line` is none if the mistake is something that the file leaves out.
 pub data LayoutError { line: Int?, message: Text }
@@ -14,6 +22,9 @@ table Keyword | can_repeat: Bool {
   numbering   | false
   pattern     | false
   walk        | false
+  digits      | false
+  nearby      | false
+  seed        | false
   rack        | true
   missing     | true
   tunnel      | true
@@ -94,6 +105,14 @@ fn Layout.apply(edit self, keyword: Keyword, words: [Text]) {
       "one-way" => :one_way
       else => fail expected("snake or one-way")
     }
+    :digits => {
+      @checks.length = spoken.Length.of(read_number(value)) else fail expected("2 or 3 digits")
+    }
+    :nearby => {
+      ["bays", bays, "levels", levels] = words else fail expected("'nearby bays N levels N'")
+      @checks.nearby = Nearby { bays: read_distance(bays), levels: read_distance(levels) }
+    }
+    :seed => @checks.seed = read_number(value)
     :rack => @add_rack(read_area(words, @naming))
     :missing => @racks.missing.append(@gap(read_area(words, @naming)))
     :tunnel => @add_tunnel(read_area(words, @naming))
@@ -101,6 +120,15 @@ fn Layout.apply(edit self, keyword: Keyword, words: [Text]) {
 }
 
 fn expected(what: Str) -> Mistake { Mistake { message: "expected {what}" } }
+
+fn read_number(word: Str) -> Size {
+  if word.parse_digits(10) is some(digits) and Size.of(digits) is some(number) { return number }
+  fail expected("a whole number, but found '{word}'")
+}
+
+fn read_distance(word: Str) -> Distance {
+  Distance.of(read_number(word)) else fail expected("a distance of at least 1")
+}
 
 fn read_names(words: [Text]) -> List<Text> {
   names = words.flat_map(word => naming.expand_names(word))
@@ -163,8 +191,7 @@ fn read_bays(word: Str) -> (Bay, Bay) {
 }
 
 fn read_bay(word: Str) -> Bay {
-  if word.parse_digits(10) is some(number) and Bay.of(number) is some(bay) { return bay }
-  fail expected("a bay number from 1 up, but found '{word}'")
+  Bay.of(read_number(word)) else fail expected("a bay number from 1 up, but found '{word}'")
 }
 
 // Returns a block for each side that the area has bays on.

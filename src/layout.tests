@@ -1,3 +1,6 @@
+import ./board { Nearby }
+import ./checks
+
 const start = "aisles 01-03\nlevels A-C\npattern \{aisle}\{side}\{bay}\{level}\n"
 
 fn codes(lines: Str) -> Text {
@@ -28,6 +31,11 @@ test "missing spaces and tunnels come out, whichever line is first" {
     == "01L3C"
 }
 
+test "the rules for check numbers can be chosen" {
+  expect parse("{start}rack bay 1\ndigits 3\nnearby bays 4 levels 1\nseed 77").checks
+    == checks.Rules { length: 3, nearby: Nearby { bays: 4, levels: 1 }, seed: 77 }
+}
+
 test "comments, blank lines, CR LF and a byte-order mark are ignored" {
   text = "\u{feff}# Acme\r\n\r\n  aisles 1 # one\r\nlevels\tA\r\npattern \{bay}\r\nrack bay 1"
   expect parse(text).naming.aisles == ["1"]
@@ -41,6 +49,10 @@ test "a mistake is refused with its line" {
     ("sides L", "expected two names, as in 'sides L R'"),
     ("numbering odd", "expected odd-left, odd-right or per-side"),
     ("walk back", "expected snake or one-way"),
+    ("digits 4", "expected 2 or 3 digits"),
+    ("nearby 2", "expected 'nearby bays N levels N'"),
+    ("nearby bays 1 levels 0", "expected a distance of at least 1"),
+    ("seed -1", "expected a whole number, but found '-1'"),
     ("rack aisle 01", "expected the rack's bays, as in 'rack bays 1-20'"),
     ("rack side left bay 2", "that bay is on the other side of the aisle"),
     ("rack bays 0-4", "expected a bay number from 1 up, but found '0'"),

@@ -21,14 +21,14 @@ fn refusal(exit_code: Int, message: Str) -> CommandResult {
 
 test "list prints every location in walking order" with scenarios {
   expected = """
-    sequence  location   aisle  side   bay  level
-    1         W-01-01-A  01     left   1    A
-    2         W-01-01-B  01     left   1    B
-    3         W-01-02-A  01     right  2    A
-    4         W-01-03-B  01     left   3    B
-    5         W-02-03-B  02     left   3    B
-    6         W-02-01-A  02     left   1    A
-    7         W-02-01-B  02     left   1    B
+    sequence  location   check  aisle  side   bay  level
+    1         W-01-01-A  73     01     left   1    A
+    2         W-01-01-B  56     01     left   1    B
+    3         W-01-02-A  61     01     right  2    A
+    4         W-01-03-B  45     01     left   3    B
+    5         W-02-03-B  72     02     left   3    B
+    6         W-02-01-A  22     02     left   1    A
+    7         W-02-01-B  16     02     left   1    B
 
     """
   with_tool(() => {

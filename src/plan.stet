@@ -1,12 +1,18 @@
 // Works out every location of a layout. Each output is written from this one list.
+import ./board { Board, are_nearby }
+import ./checks
 import ./layout { Layout }
 import ./naming { Naming }
 import ./racks { Place }
+import ./spoken { Check, clash }
 
-pub data Location { place: Place, code: Text }
+pub data Location { place: Place, code: Text, check: Check }
 
 // Why a layout that reads well can't be labeled.
-pub type Refusal = no_locations | same_code(code: Text, first: Place, second: Place)
+pub type Refusal =
+  | no_locations
+  | same_code(code: Text, first: Place, second: Place)
+  | no_number_left(Place)
 
 // Returns the locations in walking order.
 pub fn make(layout: Layout) -> List<Location> {
@@ -30,10 +36,30 @@ pub fn make(layout: Layout) -> List<Location> {
     }
   }
 
+  // Nearby ones never share a check number, or have its digits reversed.
+  claim if succeeds {
+    every a in result {
+      every b in result {
+        if a.place != b.place and are_nearby(a.place, b.place, layout.checks.nearby) {
+          not clash(a.check, b.check)
+        }
+      }
+    }
+  }
+
   places = layout.racks.in_walking_order(layout.walk)
   if places.is_empty() { fail Refusal.no_locations }
   codes = unique_codes(places, layout.naming)
-  List.filled_by(places.size, at => Location { place: places[at], code: codes[at] })
+  var board = Board.new(layout.checks.nearby)
+  checks.fill(edit board, places, layout.checks) catch stuck {
+    fail Refusal.no_number_left(stuck.place)
+  }
+
+  List.filled_by(places.size, at => Location {
+    place: places[at],
+    code: codes[at],
+    check: board.checks[places[at]],
+  })
 }
 
 // Many warehouse systems ignore case, so codes that differ only in that count as the same.
@@ -66,7 +92,12 @@ pub fn Refusal.explain(self, naming: Naming) -> Text {
   match self {
     :no_locations => "the missing spaces and tunnels leave no locations"
     :same_code(code, first, second) => {
-      "{naming.describe(first)} and {naming.describe(second)} would both be {code}: change the pattern"
+      both = "{naming.describe(first)} and {naming.describe(second)}"
+      "{both} would both be {code}: change the pattern"
+    }
+    :no_number_left(place) => {
+      advice = "try 'digits 3', a smaller 'nearby' or another 'seed'"
+      "every check number clashes with one that's near {naming.code(place)}: {advice}"
     }
   }
 }

@@ -18,6 +18,14 @@ test "codes that differ only in case are the same code" {
     .contains("would both be ABC")
 }
 
+test "a rack that's too tall for two digits is refused, with a way out" {
+  tall = "aisles 1\nlevels 1-28\nrack bays 1-2\n" + `pattern {bay}-{level}`
+  expect outcome(tall)
+    == "every check number clashes with one that's near 2-27: "
+      + "try 'digits 3', a smaller 'nearby' or another 'seed'"
+  expect outcome("{tall}\ndigits 3").ends_with("2-28")
+}
+
 test "a layout with nothing left is refused" {
   expect outcome("aisles 1\nlevels A\npattern X\nrack bay 1\nmissing aisle 1")
     == "the missing spaces and tunnels leave no locations"

@@ -3,13 +3,14 @@ import unicode
 import ./naming { Naming }
 import ./plan { Location }
 
-const columns: List<Text> = ["sequence", "location", "aisle", "side", "bay", "level"]
+const columns: List<Text> = ["sequence", "location", "check", "aisle", "side", "bay", "level"]
 
 fn row(sequence: Int, location: Location, naming: Naming) -> List<Text> {
   place = location.place
   [
     "{sequence}",
     location.code,
+    location.check.spelled(),
     naming.aisles[place.aisle],
     place.side.name,
     "{naming.bay(place)}",
