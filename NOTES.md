@@ -5,7 +5,8 @@
   and the bay that faces it, anything in the same aisle within two bays and two levels, and the same
   bay and level in the next aisle. A layout can change the two distances, but not below 1.
 - **What if two installed labels already clash?** They can't both keep their numbers and obey the
-  rule. The run is refused, and names every such pair, so that the manager picks which to replace.
+  rule. The run is refused, and names each label that can't stay beside an earlier one, so that the
+  manager picks which to replace.
 - **Which printer, and which warehouse system?** The spec names neither. Rolls are ZPL for 4 by 2
   inch labels, and the import file is CSV.
 - **Can one level of a bay hold several locations?** The spec has only aisles, bays and levels, so

@@ -1,15 +1,17 @@
 // Reads the manager's layout file. Each line begins with a keyword, and they can be in any order.
 import ./board { Distance, Nearby }
 import ./checks
+import ./installed
 import ./naming { Bay, Mistake, Naming, Numbering }
 import ./racks { Block, Racks, Side, Span, Walk }
-import ./spoken
+import ./spoken { Check }
 
 pub data Layout {
   naming: Naming,
   racks: Racks = Racks {},
   walk: Walk = :snake,
   checks: checks.Rules = checks.Rules {},
+  installed: List<installed.Label> = [],
 }
 
 // `line` is none if the mistake is something that the file leaves out.
@@ -28,6 +30,7 @@ table Keyword | can_repeat: Bool {
   rack        | true
   missing     | true
   tunnel      | true
+  installed   | true
 }
 
 // Racks refer to the names, and gaps to the racks, so the lines are read in this order.
@@ -116,6 +119,11 @@ fn Layout.apply(edit self, keyword: Keyword, words: [Text]) {
     :rack => @add_rack(read_area(words, @naming))
     :missing => @racks.missing.append(@gap(read_area(words, @naming)))
     :tunnel => @add_tunnel(read_area(words, @naming))
+    :installed => {
+      (code, some(digits)) = value.cut_last(' ') else fail expected("a code and its check number")
+      check = Check.read(digits) else fail expected("2 or 3 digits, but found '{digits}'")
+      @installed.push(installed.Label { code, check })
+    }
   }
 }
 

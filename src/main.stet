@@ -2,6 +2,7 @@
 import cli
 import io
 import system
+import ./installed
 import ./layout { Layout }
 import ./plan { Location }
 import ./tables
@@ -10,9 +11,14 @@ import ./tables
 data Options { command: Command }
 
 type Command =
-  | list(layout: cli.File)  // print every location in walking order
+  | list(layout: cli.File, Listing)  // print every location in walking order
+
+data Listing {
+  installed: List<cli.File>,  // a CSV file of labels that are already on the racks
+}
 
 Options is cli.Cli { command as "COMMAND" }
+Listing is cli.Cli { installed as "--installed FILE" }
 
 // Each case holds the message for the user.
 type Failure = refused(Text) | read_failed(Text) | write_failed(Text)
@@ -21,20 +27,29 @@ fn read(file: cli.File) -> Text {
   io.read_text(file.path()) catch e { fail Failure.read_failed(e.unquoted()) }
 }
 
-fn read_layout(file: cli.File) -> Layout {
-  layout.parse(read(file)) catch layout.LayoutError { line, message } {
+fn read_layout(file: cli.File, installed_files: [cli.File]) -> Layout {
+  var warehouse = layout.parse(read(file)) catch layout.LayoutError { line, message } {
     fail Failure.refused(
       if line is some(number) { "{file}:{number}: {message}" } else { "{file}: {message}" }
     )
   }
+
+  for each in installed_files {
+    labels = installed.parse(read(each)) catch installed.BadFile { message } {
+      fail Failure.refused("{each}: {message}")
+    }
+
+    warehouse.installed.append(labels)
+  }
+
+  warehouse
 }
 
 fn make_plan(warehouse: Layout) -> List<Location> {
   plan.make(warehouse) catch refusal { fail Failure.refused(refusal.explain(warehouse.naming)) }
 }
 
-fn list(file: cli.File) {
-  warehouse = read_layout(file)
+fn list(warehouse: Layout) {
   listing = tables.listing(make_plan(warehouse), warehouse.naming)
   io.with_stdout(print => print(listing)) catch e {
     fail Failure.write_failed("the output is incomplete: {e.text()}")
@@ -51,7 +66,7 @@ fn report(exit_code: u8, message: Str) -> u8 {
 
 fn run(command: Command) {
   match command {
-    :list(file) => list(file)
+    :list(file, options) => list(read_layout(file, options.installed))
   }
 }
 

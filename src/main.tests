@@ -21,18 +21,46 @@ fn refusal(exit_code: Int, message: Str) -> CommandResult {
 
 test "list prints every location in walking order" with scenarios {
   expected = """
-    sequence  location   check  aisle  side   bay  level
-    1         W-01-01-A  73     01     left   1    A
-    2         W-01-01-B  56     01     left   1    B
-    3         W-01-02-A  61     01     right  2    A
-    4         W-01-03-B  45     01     left   3    B
-    5         W-02-03-B  72     02     left   3    B
-    6         W-02-01-A  22     02     left   1    A
-    7         W-02-01-B  16     02     left   1    B
+    sequence  location   check  aisle  side   bay  level  label
+    1         W-01-01-A  73     01     left   1    A      new
+    2         W-01-01-B  56     01     left   1    B      new
+    3         W-01-02-A  61     01     right  2    A      new
+    4         W-01-03-B  45     01     left   3    B      new
+    5         W-02-03-B  72     02     left   3    B      new
+    6         W-02-01-A  22     02     left   1    A      new
+    7         W-02-01-B  16     02     left   1    B      new
 
     """
   with_tool(() => {
     expect run_command("list layout") == CommandResult { stdout: expected }
+  })
+}
+
+test "installed labels can come from several files" with scenarios {
+  with_tool(() => {
+    write_file("one", "\u{feff}check,note,location\r\n07,\"torn, but fine\", W-01-02-A\r\n,,\r\n")
+    write_file("two", "location,check\nW-02-01-B,88\n")
+    listing = run_command("list layout --installed one --installed two").stdout
+    expect listing.lines().filter(line => line.ends_with("installed")) == [
+      "3         W-01-02-A  07     01     right  2    A      installed",
+      "7         W-02-01-B  88     02     left   1    B      installed",
+    ]
+  })
+}
+
+test "a file of installed labels that can't be understood is refused" with scenarios {
+  (text, message) = each(
+    ("", "the first line has to name the columns 'location' and 'check'"),
+    ("W-01-02-A,12\n", "the first line has to name the columns 'location' and 'check'"),
+    ("location,check\nW-01-02-A,7\n", "line 2: '7' isn't a check number of 2 or 3 digits"),
+    (
+      "location,check\nW-01-02-A\n",
+      "a row has a different number of cells than the header, on line 2",
+    ),
+  )
+  with_tool(() => {
+    write_file("old", text)
+    expect run_command("list layout --installed old") == refusal(1, "old: {message}")
   })
 }
 

@@ -1,17 +1,19 @@
 // Works out every location of a layout. Each output is written from this one list.
-import ./board { Board, are_nearby }
+import ./board { are_nearby }
 import ./checks
+import ./installed
 import ./layout { Layout }
 import ./naming { Naming }
 import ./racks { Place }
 import ./spoken { Check, clash }
 
-pub data Location { place: Place, code: Text, check: Check }
+pub data Location { place: Place, code: Text, check: Check, is_installed: Bool }
 
 // Why a layout that reads well can't be labeled.
 pub type Refusal =
   | no_locations
   | same_code(code: Text, first: Place, second: Place)
+  | installed(List<installed.Problem>)
   | no_number_left(Place)
 
 // Returns the locations in walking order.
@@ -47,10 +49,31 @@ pub fn make(layout: Layout) -> List<Location> {
     }
   }
 
+  // An installed label keeps its number, and no other location is taken to have a label.
+  claim if succeeds {
+    every label in layout.installed {
+      any each in result {
+        each.code == label.code and each.check == label.check and each.is_installed
+      }
+    }
+  }
+
+  claim if succeeds {
+    every each in result {
+      if each.is_installed {
+        any label in layout.installed { label.code == each.code }
+      }
+    }
+  }
+
   places = layout.racks.in_walking_order(layout.walk)
   if places.is_empty() { fail Refusal.no_locations }
   codes = unique_codes(places, layout.naming)
-  var board = Board.new(layout.checks.nearby)
+  kept = installed.keep(layout.installed, by_code(codes, places), layout.checks) catch problems {
+    fail Refusal.installed(problems.all)
+  }
+
+  var board = copy kept
   checks.fill(edit board, places, layout.checks) catch stuck {
     fail Refusal.no_number_left(stuck.place)
   }
@@ -59,6 +82,7 @@ pub fn make(layout: Layout) -> List<Location> {
     place: places[at],
     code: codes[at],
     check: board.checks[places[at]],
+    is_installed: kept.checks.has(places[at]),
   })
 }
 
@@ -88,6 +112,16 @@ fn unique_codes(places: [Place], naming: Naming) -> List<Text> {
   codes
 }
 
+fn by_code(codes: [Text], places: [Place]) -> Map<Text, Place> {
+  require codes.size == places.size
+  claim every code, place in result {
+    any at in 0..codes.size { codes[at] == code and places[at] == place }
+  }
+
+  Map.of_pairs(List.filled_by(codes.size, at => (codes[at], places[at])))
+}
+
+// Returns a line for each thing that's wrong.
 pub fn Refusal.explain(self, naming: Naming) -> Text {
   match self {
     :no_locations => "the missing spaces and tunnels leave no locations"
@@ -95,6 +129,7 @@ pub fn Refusal.explain(self, naming: Naming) -> Text {
       both = "{naming.describe(first)} and {naming.describe(second)}"
       "{both} would both be {code}: change the pattern"
     }
+    :installed(problems) => problems.map(problem => problem.explain(naming)).join("\n")
     :no_number_left(place) => {
       advice = "try 'digits 3', a smaller 'nearby' or another 'seed'"
       "every check number clashes with one that's near {naming.code(place)}: {advice}"

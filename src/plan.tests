@@ -26,6 +26,33 @@ test "a rack that's too tall for two digits is refused, with a way out" {
   expect outcome("{tall}\ndigits 3").ends_with("2-28")
 }
 
+const street = "aisles 1\nlevels A-B\nrack bays 1-10\n" + `pattern {bay} {level}`
+
+test "installed labels keep their numbers, and the others keep clear of them" {
+  locations = make(layout.parse("{street}\ninstalled 3 B 07\ninstalled 4 A 55\ninstalled 3 B 07"))
+  expect locations
+      .filter(each => each.is_installed)
+      .map(each => "{each.code}={each.check.spelled()}")
+    == ["3 B=07", "4 A=55"]
+  near = locations.filter(each => each.place.depth <= 3 and not each.is_installed)
+  expect near.size == 14 and not near.any(each => each.check.spelled() is "70" | "55")
+}
+
+test "installed labels that are far apart may share a number" {
+  expect outcome("{street}\ninstalled 1 A 12\ninstalled 7 A 12").starts_with("1 A 1 B")
+}
+
+test "every installed label that can't stay is named" {
+  declared = ["1 A 12", "2 B 21", "1 B 12", "1 A 13", "11 A 40", "9 A 123"]
+  expect outcome(street + declared.map(each => "\ninstalled {each}").join("")) == """
+    installed label 2 B (21) is too near 1 A (12): undeclare one to get it a new label
+    installed label 1 B (12) is too near 1 A (12): undeclare one to get it a new label
+    installed label 1 A (13) is also declared with 12
+    installed label 11 A (40) isn't a location in this layout
+    installed label 9 A (123) needs 'digits 3' in the layout
+    """
+}
+
 test "a layout with nothing left is refused" {
   expect outcome("aisles 1\nlevels A\npattern X\nrack bay 1\nmissing aisle 1")
     == "the missing spaces and tunnels leave no locations"

@@ -6,6 +6,22 @@ pub type Length = Int where 2 <= it <= 3
 // The digits are kept apart, since 07 isn't 007, and 70 is 07 reversed.
 pub type Check = two(Digit, Digit) | three(Digit, Digit, Digit)
 
+pub fn Check.read(text: Str) -> Check? {
+  match text.bytes {
+    [a, b] => :two(try read_digit(a), try read_digit(b))
+    [a, b, c] => :three(try read_digit(a), try read_digit(b), try read_digit(c))
+    else => none
+  }
+}
+
+fn read_digit(byte: u8) -> Digit? {
+  if byte is '0'..='9' { byte - '0' } else { none }
+}
+
+pub fn Check.length(self) -> Length {
+  if self is :two(_, _) { 2 } else { 3 }
+}
+
 pub fn Check.spelled(self) -> Text {
   match self {
     :two(a, b) => "{a}{b}"

@@ -3,6 +3,19 @@ test "the pool has every number that doesn't begin with 0" {
   expect pool(3).map(check => check.spelled()) == List.filled_by(900, at => "{at + 100}")
 }
 
+test "a number reads back with its leading zeros" {
+  for length in [2, 3] {
+    for number in 0..Int(10).pow(length) {
+      text = number.zero_pad(length)
+      expect Check.read(text) is some(check)
+        and check.spelled() == text
+        and check.length() == length
+    }
+  }
+
+  for text in ["", "7", "1234", "-7", "4.", "é"] { expect Check.read(text) is none }
+}
+
 test "numbers clash just when they're printed alike, forward or backward" {
   checks = pool(each(2, 3))
   printed = checks.map(check => check.spelled().into_bytes())

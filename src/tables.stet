@@ -3,7 +3,9 @@ import unicode
 import ./naming { Naming }
 import ./plan { Location }
 
-const columns: List<Text> = ["sequence", "location", "check", "aisle", "side", "bay", "level"]
+const columns: List<Text> = [
+  "sequence", "location", "check", "aisle", "side", "bay", "level", "label",
+]
 
 fn row(sequence: Int, location: Location, naming: Naming) -> List<Text> {
   place = location.place
@@ -15,6 +17,7 @@ fn row(sequence: Int, location: Location, naming: Naming) -> List<Text> {
     place.side.name,
     "{naming.bay(place)}",
     naming.levels[place.level],
+    if location.is_installed { "installed" } else { "new" },
   ]
 }
 

@@ -1,0 +1,109 @@
+// Labels that are on the racks already, and have to keep their numbers.
+import csv
+import ./board { Board }
+import ./checks { Rules }
+import ./naming { Naming }
+import ./racks { Place }
+import ./spoken { Check }
+
+pub data Label { code: Text, check: Check }
+
+pub type Problem =
+  | unknown_code(Label)
+  | wrong_length(Label)
+  | two_numbers(Label, other: Check)
+  | too_alike(Label, neighbor: Place, theirs: Check)
+
+pub fn Problem.explain(self, naming: Naming) -> Text {
+  (label, reason) = match self {
+    :unknown_code(label) => (label, "isn't a location in this layout")
+    :wrong_length(label) => (label, "needs 'digits {label.check.length()}' in the layout")
+    :two_numbers(label, other) => (label, "is also declared with {other.spelled()}")
+    :too_alike(label, neighbor, theirs) => {
+      (
+        label,
+        "is too near {naming.code(neighbor)} ({theirs.spelled()}): undeclare one to get it a new label",
+      )
+    }
+  }
+
+  "installed label {label.code} ({label.check.spelled()}) {reason}"
+}
+
+pub data Problems { all: List<Problem> }
+
+// Returns a board with just these labels on it. If it fails, it lists every label that can't stay
+// beside the ones before it, so the rest would be accepted without those.
+pub fn keep(labels: [Label], places: Map<Text, Place>, rules: Rules) -> Board {
+  claim if succeeds { result.nearby == rules.nearby }
+  claim if succeeds {
+    every label in labels {
+      places.get(label.code) is some(place) and result.checks.get(place) == label.check
+    }
+  }
+
+  claim if succeeds {
+    every place, _ in result.checks {
+      any label in labels { places.get(label.code) == place }
+    }
+  }
+
+  var board = Board.new(rules.nearby), problems = List<Problem>()
+  for at, label in labels {
+    invariant board.nearby == rules.nearby
+    invariant if problems.is_empty() {
+      every done in labels[..at] {
+        places.get(done.code) is some(place) and board.checks.get(place) == done.check
+      }
+    }
+
+    invariant every place, _ in board.checks {
+      any done in labels { places.get(done.code) == place }
+    }
+
+    place = places.get(label.code) else {
+      problems.push(:unknown_code(label))
+      continue
+    }
+
+    if label.check.length() != rules.length {
+      problems.push(:wrong_length(label))
+    } else if board.checks.get(place) is some(other) {
+      if other != label.check { problems.push(:two_numbers(label, other)) }
+    } else if board.neighbors(place).first_where(each => label.check.clashes_with(each.check))
+        is some(neighbor) {
+      problems.push(:too_alike(label, neighbor.place, neighbor.check))
+    } else {
+      board.put(place, label.check)
+    }
+  }
+
+  if not problems.is_empty() { fail Problems { all: problems } }
+  board
+}
+
+pub data BadFile { message: Text }
+
+// Reads the columns `location` and `check`, so an earlier run's import file will do as it is.
+pub fn parse(text: Str) -> List<Label> {
+  var labels = List<Label>()
+  var rows = csv.named_reader(text, ',') catch e { fail BadFile { message: "{e}" } }
+  if not rows.names.has("location") or not rows.names.has("check") {
+    fail BadFile { message: "the first line has to name the columns 'location' and 'check'" }
+  }
+
+  while rows.next() catch e { fail BadFile { message: "{e}" } } {
+    code = (rows.get("location") else panic("the header has this column")).trim()
+    digits = (rows.get("check") else panic("the header has this column")).trim()
+
+    // A spreadsheet saves a row that was cleared as commas alone.
+    if rows.row.all(cell => cell.is_blank()) { continue }
+    check = Check.read(digits) else fail BadFile {
+      message: "line {rows.line}: '{digits}' isn't a check number of 2 or 3 digits",
+    }
+
+    labels.push(Label { code, check })
+  }
+
+  labels
+}
