@@ -1,5 +1,6 @@
 // The command line, and all that reads or writes a file.
 import cli
+import file_trees
 import io
 import system
 import ./installed
@@ -7,18 +8,32 @@ import ./layout { Layout }
 import ./plan { Location }
 import ./tables
 
+// Nothing is written but a whole new folder.
+claim never uses files except [
+  files.read,
+  file_trees.save_tree_with,
+  file_trees.TreeWriter.add_file,
+]
+
 // Turns a rack layout into location codes, check numbers, label rolls and an import file.
 data Options { command: Command }
 
 type Command =
-  | list(layout: cli.File, Listing)  // print every location in walking order
+  | list(layout: cli.File, Listing)   // print every location in walking order
+  | write(layout: cli.File, Writing)  // write the label rolls and the import file
 
 data Listing {
   installed: List<cli.File>,  // a CSV file of labels that are already on the racks
 }
 
+data Writing {
+  out: cli.File,              // the folder to make, which has to be new or empty
+  installed: List<cli.File>,  // a CSV file of labels that are already on the racks
+}
+
 Options is cli.Cli { command as "COMMAND" }
 Listing is cli.Cli { installed as "--installed FILE" }
+Writing is cli.Cli { out as "--out FOLDER", installed as "--installed FILE" }
 
 // Each case holds the message for the user.
 type Failure = refused(Text) | read_failed(Text) | write_failed(Text)
@@ -56,6 +71,28 @@ fn list(warehouse: Layout) {
   }
 }
 
+// The folder appears whole or not at all, so its rolls and its import file are always from one run.
+// An earlier run's is never replaced, since it may be the only record of what's on the racks.
+fn save(folder: cli.File, files: [(Text, Text)]) {
+  options = system.TreeOptions {
+    max_total_bytes: Size.largest(),
+    max_entries: Size.largest(),
+    mode: 0o666,
+    allow_empty_target: true,
+  }
+
+  file_trees.save_tree_with(folder.path(), options, (edit tree) => {
+    for (name, text) in files { tree.add_file(name, fill: add => add(text)) }
+  }) catch e {
+    fail Failure.write_failed("can't write {folder}: {e}")
+  }
+}
+
+fn write(warehouse: Layout, folder: cli.File) {
+  locations = make_plan(warehouse)
+  save(folder, [("import.csv", tables.import_file(locations, warehouse.naming))])
+}
+
 fn report(exit_code: u8, message: Str) -> u8 {
   for line in message.lines() {
     _ = io.report(exit_code, "racklabels: {system.unquoted_line(line)}")
@@ -67,6 +104,7 @@ fn report(exit_code: u8, message: Str) -> u8 {
 fn run(command: Command) {
   match command {
     :list(file, options) => list(read_layout(file, options.installed))
+    :write(file, options) => write(read_layout(file, options.installed), options.out)
   }
 }
 

@@ -1,5 +1,8 @@
 // These tests run the real main on a simulated machine.
-import server/scenarios { CommandResult, run_command, start_command, write_file }
+import server/scenarios {
+  CommandResult, check_all_or_nothing, check_concurrent, read_file, run_command, start_command,
+  write_file,
+}
 
 const small = """
   aisles 01-02
@@ -61,6 +64,51 @@ test "a file of installed labels that can't be understood is refused" with scena
   with_tool(() => {
     write_file("old", text)
     expect run_command("list layout --installed old") == refusal(1, "old: {message}")
+  })
+}
+
+test "the import file has every location, and can be given back as the installed labels"
+    with scenarios {
+  with_tool(() => {
+    expect run_command("write layout --out first").exit_code == 0
+    first = read_file("first/import.csv") else ""
+    expect first.lines().map(line => line.split(',').list())
+      == run_command("list layout").stdout.lines().map(line => line.words().list())
+
+    write_file("layout", "{small}\nseed 2")
+    expect run_command("write layout --installed first/import.csv --out second").exit_code == 0
+    expect read_file("second/import.csv") == first.replace(",new", ",installed")
+  })
+}
+
+test "an earlier run's folder is left as it is" with scenarios {
+  with_tool(() => {
+    expect run_command("write layout --out labels").exit_code == 0
+    first = read_file("labels/import.csv")
+    write_file("layout", "{small}\nseed 2")
+    expect run_command("write layout --out labels")
+      == refusal(3, "can't write labels: it already exists")
+    expect read_file("labels/import.csv") == first
+  })
+}
+
+test "a layout that's refused writes nothing" with scenarios {
+  with_tool(() => {
+    write_file("layout", "{small}\ninstalled W-01-03-A 12")
+    expect run_command("write layout --out labels")
+      == refusal(1, "installed label W-01-03-A (12) isn't a location in this layout")
+    expect read_file("labels/import.csv") is none
+  })
+}
+
+test "whatever fails, the folder is whole or isn't there" with scenarios {
+  with_tool(() => check_all_or_nothing("write layout --out labels"))
+}
+
+test "two runs into one folder never mix their files" with scenarios {
+  with_tool(() => {
+    write_file("other", "{small}\nseed 2")
+    check_concurrent("write layout --out labels", "write other --out labels", busy: ["busy"])
   })
 }
 

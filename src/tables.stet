@@ -1,4 +1,5 @@
 // The locations as tables, for people and for other programs.
+import csv
 import unicode
 import ./naming { Naming }
 import ./plan { Location }
@@ -25,4 +26,11 @@ pub fn listing(locations: [Location], naming: Naming) -> Text {
   var rows: List<List<Text>> = [columns]
   for at, location in locations { rows.push(row(at + 1, location, naming)) }
   unicode.format_table(rows, [])
+}
+
+pub fn import_file(locations: [Location], naming: Naming) -> Text {
+  var out = csv.Writer.for_programs(',')
+  out.write_row(columns)
+  for at, location in locations { out.write_row(row(at + 1, location, naming)) }
+  out.take_text()
 }
