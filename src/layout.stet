@@ -4,6 +4,7 @@ import ./checks
 import ./installed
 import ./naming { Bay, Mistake, Naming, Numbering }
 import ./racks { Block, Racks, Side, Span, Walk }
+import ./rolls
 import ./spoken { Check }
 
 pub data Layout {
@@ -11,6 +12,7 @@ pub data Layout {
   racks: Racks = Racks {},
   walk: Walk = :snake,
   checks: checks.Rules = checks.Rules {},
+  rolls: rolls.Rules = rolls.Rules {},
   installed: List<installed.Label> = [],
 }
 
@@ -27,15 +29,18 @@ table Keyword | can_repeat: Bool {
   digits      | false
   nearby      | false
   seed        | false
+  reach       | false
+  roll        | false
   rack        | true
   missing     | true
   tunnel      | true
   installed   | true
 }
 
-// Racks refer to the names, and gaps to the racks, so the lines are read in this order.
+// Racks and the reach refer to the names, and gaps to the racks, so the lines are read in this
+// order.
 table stage(keyword: Keyword) -> Int {
-  :rack               => 1
+  :rack or :reach     => 1
   :missing or :tunnel => 2
   else                => 0
 }
@@ -116,6 +121,10 @@ fn Layout.apply(edit self, keyword: Keyword, words: [Text]) {
       @checks.nearby = Nearby { bays: read_distance(bays), levels: read_distance(levels) }
     }
     :seed => @checks.seed = read_number(value)
+    :reach => @rolls.levels_in_reach = position_of(value, @naming.levels, "levels") + 1
+    :roll => {
+      @rolls.size = rolls.RollSize.of(read_number(value)) else fail expected("at least 1 label")
+    }
     :rack => @add_rack(read_area(words, @naming))
     :missing => @racks.missing.append(@gap(read_area(words, @naming)))
     :tunnel => @add_tunnel(read_area(words, @naming))

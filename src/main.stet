@@ -6,6 +6,7 @@ import system
 import ./installed
 import ./layout { Layout }
 import ./plan { Location }
+import ./rolls
 import ./tables
 
 // Nothing is written but a whole new folder.
@@ -90,7 +91,11 @@ fn save(folder: cli.File, files: [(Text, Text)]) {
 
 fn write(warehouse: Layout, folder: cli.File) {
   locations = make_plan(warehouse)
-  save(folder, [("import.csv", tables.import_file(locations, warehouse.naming))])
+  all_rolls = rolls.divide(locations, warehouse.rolls.size)
+  save(folder, [
+    ("import.csv", tables.import_file(locations, warehouse.naming)),
+    ("rolls.csv", tables.roll_sheet(all_rolls, warehouse)),
+  ])
 }
 
 fn report(exit_code: u8, message: Str) -> u8 {

@@ -81,6 +81,24 @@ test "the import file has every location, and can be given back as the installed
   })
 }
 
+test "the roll sheet says where each new label goes" with scenarios {
+  expected = """
+    roll,position,location,check,aisle,side,bay,level,stick_on,arrow
+    1,1,W-01-01-A,73,01,left,1,A,beam,none
+    1,2,W-01-01-B,56,01,left,1,B,beam,none
+    1,3,W-01-02-A,61,01,right,2,A,beam,none
+    2,1,W-01-03-B,45,01,left,3,B,upright,up
+    3,1,W-02-03-B,72,02,left,3,B,upright,up
+    3,2,W-02-01-B,16,02,left,1,B,beam,none
+
+    """
+  with_tool(() => {
+    write_file("layout", "{small}\nroll 3\ninstalled W-02-01-A 22")
+    expect run_command("write layout --out labels").exit_code == 0
+    expect read_file("labels/rolls.csv") == expected.replace("\n", "\r\n")
+  })
+}
+
 test "an earlier run's folder is left as it is" with scenarios {
   with_tool(() => {
     expect run_command("write layout --out labels").exit_code == 0

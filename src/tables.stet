@@ -1,36 +1,61 @@
 // The locations as tables, for people and for other programs.
 import csv
 import unicode
+import ./layout { Layout }
 import ./naming { Naming }
 import ./plan { Location }
+import ./rolls { Roll }
 
-const columns: List<Text> = [
-  "sequence", "location", "check", "aisle", "side", "bay", "level", "label",
-]
+const location_columns: List<Text> = ["location", "check", "aisle", "side", "bay", "level"]
 
-fn row(sequence: Int, location: Location, naming: Naming) -> List<Text> {
+fn location_cells(location: Location, naming: Naming) -> List<Text> {
   place = location.place
   [
-    "{sequence}",
     location.code,
     location.check.spelled(),
     naming.aisles[place.aisle],
     place.side.name,
     "{naming.bay(place)}",
     naming.levels[place.level],
-    if location.is_installed { "installed" } else { "new" },
   ]
 }
 
+fn location_rows(locations: [Location], naming: Naming) -> List<List<Text>> {
+  var rows = List<List<Text>>()
+  rows.push(["sequence"] + location_columns + ["label"])
+  for at, location in locations {
+    label: Text = if location.is_installed { "installed" } else { "new" }
+    rows.push(["{at + 1}"] + location_cells(location, naming) + [label])
+  }
+
+  rows
+}
+
+fn to_csv(rows: [List<Text>]) -> Text {
+  var out = csv.Writer.for_programs(',')
+  for row in rows { out.write_row(row) }
+  out.take_text()
+}
+
 pub fn listing(locations: [Location], naming: Naming) -> Text {
-  var rows: List<List<Text>> = [columns]
-  for at, location in locations { rows.push(row(at + 1, location, naming)) }
-  unicode.format_table(rows, [])
+  unicode.format_table(location_rows(locations, naming), [])
 }
 
 pub fn import_file(locations: [Location], naming: Naming) -> Text {
-  var out = csv.Writer.for_programs(',')
-  out.write_row(columns)
-  for at, location in locations { out.write_row(row(at + 1, location, naming)) }
-  out.take_text()
+  to_csv(location_rows(locations, naming))
+}
+
+// Tells the crew where each label goes. A print shop can work from this too.
+pub fn roll_sheet(all: [Roll], layout: Layout) -> Text {
+  var rows = List<List<Text>>()
+  rows.push(["roll", "position"] + location_columns + ["stick_on", "arrow"])
+  for index, roll in all {
+    for at, label in roll.labels {
+      is_high = rolls.is_high(label.place, layout.racks, layout.rolls)
+      mount: List<Text> = if is_high { ["upright", "up"] } else { ["beam", "none"] }
+      rows.push(["{index + 1}", "{at + 1}"] + location_cells(label, layout.naming) + mount)
+    }
+  }
+
+  to_csv(rows)
 }
