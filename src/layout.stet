@@ -6,6 +6,7 @@ import ./naming { Bay, Mistake, Naming, Numbering }
 import ./racks { Block, Racks, Side, Span, Walk }
 import ./rolls
 import ./spoken { Check }
+import ./zpl
 
 pub data Layout {
   naming: Naming,
@@ -13,6 +14,7 @@ pub data Layout {
   walk: Walk = :snake,
   checks: checks.Rules = checks.Rules {},
   rolls: rolls.Rules = rolls.Rules {},
+  printer: zpl.Printer = zpl.Printer {},
   installed: List<installed.Label> = [],
 }
 
@@ -31,6 +33,8 @@ table Keyword | can_repeat: Bool {
   seed        | false
   reach       | false
   roll        | false
+  dpi         | false
+  feed        | false
   rack        | true
   missing     | true
   tunnel      | true
@@ -124,6 +128,12 @@ fn Layout.apply(edit self, keyword: Keyword, words: [Text]) {
     :reach => @rolls.levels_in_reach = position_of(value, @naming.levels, "levels") + 1
     :roll => {
       @rolls.size = rolls.RollSize.of(read_number(value)) else fail expected("at least 1 label")
+    }
+    :dpi => @printer.dpi = zpl.Dpi.of(read_number(value)) else fail expected("203 or 300")
+    :feed => @printer.is_rewound = match value {
+      "direct" => false
+      "rewound" => true
+      else => fail expected("direct or rewound")
     }
     :rack => @add_rack(read_area(words, @naming))
     :missing => @racks.missing.append(@gap(read_area(words, @naming)))

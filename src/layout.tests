@@ -57,6 +57,8 @@ test "a mistake is refused with its line" {
     ("installed 01L1A 7", "expected 2 or 3 digits, but found '7'"),
     ("reach D", "'D' isn't on the 'levels' line"),
     ("roll 0", "expected at least 1 label"),
+    ("dpi 600", "expected 203 or 300"),
+    ("feed me", "expected direct or rewound"),
     ("rack aisle 01", "expected the rack's bays, as in 'rack bays 1-20'"),
     ("rack side left bay 2", "that bay is on the other side of the aisle"),
     ("rack bays 0-4", "expected a bay number from 1 up, but found '0'"),

@@ -8,6 +8,7 @@ import ./layout { Layout }
 import ./plan { Location }
 import ./rolls
 import ./tables
+import ./zpl
 
 // Nothing is written but a whole new folder.
 claim never uses files except [
@@ -92,10 +93,29 @@ fn save(folder: cli.File, files: [(Text, Text)]) {
 fn write(warehouse: Layout, folder: cli.File) {
   locations = make_plan(warehouse)
   all_rolls = rolls.divide(locations, warehouse.rolls.size)
-  save(folder, [
+  var files: List<(Text, Text)> = [
     ("import.csv", tables.import_file(locations, warehouse.naming)),
     ("rolls.csv", tables.roll_sheet(all_rolls, warehouse)),
-  ])
+  ]
+  for index, roll in all_rolls {
+    // The names sort in the order that the rolls are used.
+    number = (index + 1).zero_pad("{all_rolls.size}".size)
+    aisle = warehouse.naming.aisles[roll.labels[0].place.aisle]
+    text = zpl.roll_file(roll, index + 1, warehouse) catch zpl.CodeTooLong { code } {
+      fail Failure.refused(
+        "{code} won't fit on a label, which holds {zpl.max_code_size} characters"
+      )
+    }
+
+    files.push(("roll-{number}-aisle-{aisle}.zpl", text))
+  }
+
+  save(folder, files)
+  kept = locations.count(location => location.is_installed)
+  total = locations.size.with_noun("location", "locations")
+  printed = (locations.size - kept).with_noun("new label", "new labels")
+  on_rolls = all_rolls.size.with_noun("roll", "rolls")
+  Console.print("{total}: {printed} on {on_rolls}, and {kept.with_commas()} already installed")
 }
 
 fn report(exit_code: u8, message: Str) -> u8 {

@@ -99,6 +99,26 @@ test "the roll sheet says where each new label goes" with scenarios {
   })
 }
 
+test "write makes a file for each roll, and says what it made" with scenarios {
+  with_tool(() => {
+    write_file("layout", "{small}\ninstalled W-02-01-A 22")
+    expect run_command("write layout --out labels")
+      == CommandResult { stdout: "7 locations: 6 new labels on 2 rolls, and 1 already installed\n" }
+    expect read_file("labels/roll-1-aisle-01.zpl")?.count("^XA") == 4
+    expect read_file("labels/roll-2-aisle-02.zpl")?.count("^XA") == 2
+  })
+}
+
+test "a code that won't fit on a label is refused" with scenarios {
+  code = "X".repeat(32)
+  with_tool(() => {
+    write_file("long", "aisles 1\nlevels A\nrack bay 1\npattern {code}")
+    expect run_command("write long --out labels")
+      == refusal(1, "{code} won't fit on a label, which holds 31 characters")
+    expect read_file("labels/import.csv") is none
+  })
+}
+
 test "an earlier run's folder is left as it is" with scenarios {
   with_tool(() => {
     expect run_command("write layout --out labels").exit_code == 0
