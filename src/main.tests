@@ -3,6 +3,7 @@ import server/scenarios {
   CommandResult, check_all_or_nothing, check_concurrent, read_file, run_command, start_command,
   write_file,
 }
+import ./model { Spot, Warehouse }
 
 const small = """
   aisles 01-02
@@ -166,5 +167,91 @@ test "a reader that goes away ends the tool with 141" with scenarios {
     process = start_command("list layout")
     process.close_output()
     expect process.wait_for_exit(1m) == 141
+  })
+}
+
+fn csv_rows(path: Str) -> List<List<Text>> {
+  text = read_file(path) else panic("{path} wasn't written")
+  text.lines()[1..].map(line => line.split(',').map(cell => "{cell}"))
+}
+
+fn spot_cells(spot: Spot, check: Str) -> Text {
+  side = if spot.side == "L" { "left" } else { "right" }
+  "{spot.code()},{check},{spot.aisle},{side},{spot.bay},{spot.level}"
+}
+
+// Compares a run's import file with the model, and returns each code's check number.
+fn check_import(folder: Str, warehouse: Warehouse, kept: Map<Text, Text>) -> Map<Text, Text> {
+  spots = warehouse.walk()
+  rows = csv_rows("{folder}/import.csv")
+  expect rows.size == spots.size
+  for at, spot in spots {
+    check = rows[at][2]
+    label = if kept.has(spot.code()) { "installed" } else { "new" }
+    expect rows[at].join(",")
+      == "{at + 1},{spot_cells(spot, kept.get(spot.code()) else check)},{label}"
+    expect check.size == if warehouse.has_three_digits { 3 } else { 2 }
+    backward = check.bytes.reversed()
+    for before in 0..at {
+      theirs = rows[before][2]
+      if model.are_near(spot, spots[before]) { expect theirs != check and theirs.bytes != backward }
+    }
+  }
+
+  Map.of(rows, row => (row[1], row[2]))
+}
+
+// Compares a run's rolls and their sheet with the model, and with the import file's numbers.
+fn check_rolls(folder: Str, warehouse: Warehouse, spots: [Spot], checks: Map<Text, Text>) {
+  expected = warehouse.rolls(spots)
+  var sheet = List<Text>()
+  for index, roll in expected {
+    number = (index + 1).zero_pad("{expected.size}".size)
+    file = read_file("{folder}/roll-{number}-aisle-{roll[0].aisle}.zpl") else ""
+    labels = file.split_text("^XZ\n").filter(label => label != "")
+    expect labels.size == roll.size
+    for at, spot in roll {
+      check = checks[spot.code()]
+      expect labels[at].count("^FD{spot.code()}^FS") == 2 and labels[at].contains("^FD{check}^FS")
+      expect labels[at].contains("^GD") == warehouse.has_arrow(spot)
+      mount = if warehouse.has_arrow(spot) { "upright,up" } else { "beam,none" }
+      sheet.push("{index + 1},{at + 1},{spot_cells(spot, check)},{mount}")
+    }
+  }
+
+  expect csv_rows("{folder}/rolls.csv").map(row => row.join(",")) == sheet
+}
+
+// The second run has another seed, so only the labels that it's told to keep stay as they were.
+test "every file matches the model, before and after some labels are installed" (
+  warehouse: Warehouse,
+  one_in: model.Count,
+) with scenarios {
+  set_time_limit(120s)
+  spots = warehouse.walk()
+  with_tool(() => {
+    write_file("layout", warehouse.layout())
+    first = run_command("write layout --out first")
+    if spots.is_empty() {
+      expect first == refusal(1, "the missing spaces and tunnels leave no locations")
+      return
+    }
+
+    expect first.exit_code == 0
+    checks = check_import("first", warehouse, Map())
+    check_rolls("first", warehouse, spots, checks)
+
+    var kept = Map<Text, Text>(), declared = "location,check\n"
+    for at in 0..spots.size by one_in {
+      code = spots[at].code()
+      kept[code] = checks[code]
+      declared.add("{code},{checks[code]}\n")
+    }
+
+    write_file("kept", declared)
+    write_file("layout", Warehouse { ..warehouse, seed: warehouse.seed +% 1 }.layout())
+    expect run_command("write layout --installed kept --out second").exit_code == 0
+    rest = spots.filter(spot => not kept.has(spot.code()))
+    check_rolls("second", warehouse, rest, check_import("second", warehouse, kept))
   })
 }
