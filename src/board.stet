@@ -120,3 +120,39 @@ pub fn Board.put(edit self, place: Place, check: Check) {
 
   @checks[place] = check
 }
+
+// Like `put`, but first removes the neighbors' numbers that would clash, and returns their places.
+pub fn Board.displace(edit self, place: Place, check: Check) -> List<Place> {
+  claim @nearby == old @nearby and @checks.get(place) == check
+  claim every other: Place {
+    other == place or result.has(other) or @checks.get(other) == (old @checks).get(other)
+  }
+
+  claim every other in result {
+    other != place
+      and are_nearby(place, other, @nearby)
+      and (old @checks).get(other) is some(taken)
+      and clash(check, taken)
+  }
+
+  var displaced = List<Place>()
+  neighbors = @neighbors(place)
+  for at, neighbor in neighbors {
+    invariant every each in neighbors[..at] {
+      if clash(check, each.check) { displaced.has(each.place) }
+    }
+
+    if check.clashes_with(neighbor.check) { displaced.push_unique(neighbor.place) }
+  }
+
+  for at, gone in displaced {
+    invariant every other: Place {
+      @checks.get(other) == if displaced[..at].has(other) { none } else { (old @checks).get(other) }
+    }
+
+    _ = @checks.swap_remove(gone)
+  }
+
+  @put(place, check)
+  displaced
+}

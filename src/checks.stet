@@ -8,33 +8,87 @@ import ./spoken { Check, Length, clash }
 // The same rules and places always get the same numbers, and another seed gives other ones.
 pub data Rules { length: Length = 2, nearby: Nearby = Nearby {}, seed: Int = 1 }
 
-// Every number clashes with one that a neighbor of this place already has.
+// The search gave up at this place. It isn't exhaustive, so there may still be a way.
 pub data NoNumberLeft { place: Place }
 
-// Gives a number to each place that doesn't have one yet.
-pub fn fill(edit board: Board, places: [Place], rules: Rules) {
+// Returns the board of installed labels, with a number added for each other place.
+pub fn fill(installed: Board, places: [Place], rules: Rules) -> Board {
   claim if succeeds {
-    every place in places { board.checks.has(place) }
+    result.nearby == installed.nearby and keeps(result, installed)
   }
 
-  claim every place, check in old board.checks { board.checks.get(place) == check }
-  claim board.nearby == old board.nearby
+  claim if succeeds {
+    every place in places { result.checks.has(place) }
+  }
 
   pool = spoken.pool(rules.length)
-  var rng = random.new(rules.seed)
+  var board = copy installed, rng = random.new(rules.seed)
   for at, place in places {
+    invariant board.nearby == installed.nearby and keeps(board, installed)
     invariant every done in places[..at] { board.checks.has(done) }
-    invariant every kept, check in old board.checks { board.checks.get(kept) == check }
-    invariant board.nearby == old board.nearby
 
     // Each place starts at a random number, so that a picker can't work one out from the last.
     start = rng.below(pool.size)
-    if board.checks.has(place) { continue }
-    check = choose(place, board.neighbors(place), pool, start) else fail NoNumberLeft { place }
-    board.put(place, check)
+    if not installed.checks.has(place) { settle(edit board, place, installed, pool, start) }
+  }
+
+  board
+}
+
+spec fn keeps(board: Board, installed: Board) -> Bool {
+  every place, check in installed.checks { board.checks.get(place) == check }
+}
+
+const max_moves = 2000
+
+// Numbers one place. In a crowded spot, it takes a number from neighbors whose labels are new, and
+// then numbers those again in the same way.
+fn settle(edit board: Board, place: Place, installed: Board, pool: [Check], start: Size) {
+  proved require keeps(board, installed) and not installed.checks.has(place)
+  claim board.nearby == old board.nearby and keeps(board, installed)
+  claim if succeeds {
+    board.checks.has(place) and every had, _ in old board.checks { board.checks.has(had) }
+  }
+
+  var waiting: List<Place> = [place], moves = 0
+  while waiting.pop() is some(next) {
+    invariant board.nearby == old board.nearby and keeps(board, installed)
+    invariant every each in waiting { not installed.checks.has(each) }
+    invariant board.checks.has(place) or waiting.has(place)
+    invariant every had, _ in old board.checks { board.checks.has(had) or waiting.has(had) }
+
+    if moves == max_moves { fail NoNumberLeft { place } }
+
+    // The start shifts with each move, or two places would pass one number back and forth.
+    from = (start + 37 * moves) % pool.size
+    moves += 1
+    neighbors = board.neighbors(next)
+    if choose(next, neighbors, pool, from) is some(check) {
+      board.put(next, check)
+    } else {
+      taken = least_taken(neighbors, installed, pool, from) else fail NoNumberLeft { place }
+      waiting.append(board.displace(next, taken))
+    }
   }
 }
 
+// Returns the number that clashes with the fewest neighbors, and with no installed one.
+fn least_taken(neighbors: [Neighbor], installed: Board, pool: [Check], start: Int) -> Check? {
+  require 0 <= start < pool.size
+  claim if result is some(check) {
+    every each in neighbors {
+      not (installed.checks.has(each.place) and clash(check, each.check))
+    }
+  }
+
+  fixed = neighbors.filter(each => installed.checks.has(each.place))
+  List
+    .filled_by(pool.size, step => pool[(start + step) % pool.size])
+    .filter(check => not fixed.any(each => check.clashes_with(each.check)))
+    .min_by(check => neighbors.count(each => check.clashes_with(each.check)))
+}
+
+// Returns a number that clashes with no neighbor, and resembles as few as it can.
 fn choose(place: Place, neighbors: [Neighbor], pool: [Check], start: Int) -> Check? {
   require 0 <= start < pool.size
   claim if result is some(check) {

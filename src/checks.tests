@@ -14,9 +14,7 @@ fn warehouse(aisles: Size, depths: Size, levels: Size) -> List<Place> {
 }
 
 fn numbers(places: [Place], rules: Rules) -> Map<Place, Check> {
-  var board = Board.new(rules.nearby)
-  fill(edit board, places, rules)
-  board.checks
+  fill(Board.new(rules.nearby), places, rules).checks
 }
 
 test "in an ordinary warehouse, places that are one step apart have no digit in common" {
@@ -33,8 +31,7 @@ test "in an ordinary warehouse, places that are one step apart have no digit in 
 }
 
 test "in an ordinary warehouse, no number is near one that sounds like it" {
-  var board = Board.new(Nearby {})
-  fill(edit board, warehouse(4, 25, 6), Rules {})
+  board = fill(Board.new(Nearby {}), warehouse(4, 25, 6), Rules {})
   for place, check in board.checks {
     expect not board.neighbors(place).any(neighbor => check.sounds_like(neighbor.check))
   }
@@ -55,4 +52,21 @@ test "two digits run out only in very tall racks, where three don't" {
   expect numbers(warehouse(1, 1, 27), Rules {}).size == 54
   expect numbers(warehouse(1, 1, 28), Rules {}) fails NoNumberLeft { .. }
   expect numbers(warehouse(2, 5, 60), Rules { length: 3 }).size == 2 * 5 * 60 * 2
+}
+
+// The first run shows that there's a way, which taking each place in turn doesn't find again.
+test "new labels make room for each other among crowded installed ones" {
+  places = warehouse(8, 50, 8)
+  rules = Rules { nearby: Nearby { bays: 3, levels: 3 } }
+  var installed = Board.new(rules.nearby), rng = random.new(7)
+  for place, check in numbers(places, rules) {
+    if rng.chance(0.6) { installed.put(place, check) }
+  }
+
+  board = fill(installed, places, Rules { ..rules, seed: 2 })
+  expect board.checks.size == places.size
+  expect installed.checks.all((place, check) => board.checks[place] == check)
+  for place, check in board.checks {
+    expect not board.neighbors(place).any(neighbor => check.clashes_with(neighbor.check))
+  }
 }

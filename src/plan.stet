@@ -73,8 +73,7 @@ pub fn make(layout: Layout) -> List<Location> {
     fail Refusal.installed(problems.all)
   }
 
-  var board = copy kept
-  checks.fill(edit board, places, layout.checks) catch stuck {
+  board = checks.fill(kept, places, layout.checks) catch stuck {
     fail Refusal.no_number_left(stuck.place)
   }
 
@@ -132,7 +131,7 @@ pub fn Refusal.explain(self, naming: Naming) -> Text {
     :installed(problems) => problems.map(problem => problem.explain(naming)).join("\n")
     :no_number_left(place) => {
       advice = "try 'digits 3', a smaller 'nearby' or another 'seed'"
-      "every check number clashes with one that's near {naming.code(place)}: {advice}"
+      "found no check number for {naming.code(place)} that's clear of its neighbors: {advice}"
     }
   }
 }

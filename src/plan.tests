@@ -21,7 +21,7 @@ test "codes that differ only in case are the same code" {
 test "a rack that's too tall for two digits is refused, with a way out" {
   tall = "aisles 1\nlevels 1-28\nrack bays 1-2\n" + `pattern {bay}-{level}`
   expect outcome(tall)
-    == "every check number clashes with one that's near 2-27: "
+    == "found no check number for 2-27 that's clear of its neighbors: "
       + "try 'digits 3', a smaller 'nearby' or another 'seed'"
   expect outcome("{tall}\ndigits 3").ends_with("2-28")
 }
