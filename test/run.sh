@@ -1,14 +1,22 @@
 #!/bin/sh
-# Runs the built program, $PROGRAM, on real files. It starts in an empty folder.
+# Runs the built program, $PROGRAM, on the example in README.md. It starts in an empty folder.
 set -eu
+layout=$(dirname "$0")/../examples/acme.layout
 
-cat > layout <<'END'
-aisles 01-02
-levels A-C
-pattern W-{aisle}-{bay:2}-{level}
-rack bays 1-10
-tunnel bays 5-6 levels A-B
-END
+test "$("$PROGRAM" list "$layout" | grep -c ' AC-')" = 301
 
-"$PROGRAM" list layout > listing
-test "$(grep -c ' W-' listing)" = 52
+"$PROGRAM" write "$layout" --out acme > summary
+echo '301 locations: 300 new labels on 4 rolls, and 1 already installed' | diff - summary
+test "$(cat acme/roll-*.zpl | grep -c '^^XA')" = 300
+
+# The folder is kept, and a second run into it fails.
+cp acme/import.csv before
+code=0
+"$PROGRAM" write "$layout" --out acme 2> errors || code=$?
+test "$code" = 3
+cmp before acme/import.csv
+
+# An extension prints only its own labels.
+{ cat "$layout"; echo 'rack aisle 04 side left bays 13-15 levels A-C'; } > longer
+"$PROGRAM" write longer --installed acme/import.csv --out extension > summary
+echo '307 locations: 6 new labels on 1 roll, and 301 already installed' | diff - summary
