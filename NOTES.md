@@ -19,3 +19,18 @@
 4. A label that's already installed keeps its number.
 5. Labels come off the rolls in the order that they're stuck on, and a high shelf's has an arrow.
 6. The import file says just what the labels say.
+
+## Other rules that a user would notice
+- A bay is walked left side first, each side from the floor up. The snake doesn't turn for an aisle
+  that has no locations. Labels are stuck on in that same order.
+- The same layout and installed labels always give the same numbers.
+- A new check number never begins with 0. An installed one may, and 07 counts as 70 reversed.
+- Installed numbers have to have as many digits as the layout's `digits` says.
+- An installed code that isn't a location of the layout is refused. One that's declared twice with
+  the same number is accepted.
+- Codes that differ only in case count as the same, and so do two such names on one line.
+- A name has letters and digits only. A pattern may add spaces and `- _ . / : +`.
+- `write` refuses a code of over 31 characters, whose barcode wouldn't fit on the label.
+- A `missing` or `tunnel` line that touches no rack is refused as a likely slip, and so is a layout
+  that has no locations left.
+- `write` never replaces a folder that has anything in it.
