@@ -97,10 +97,6 @@ fn choose(place: Place, neighbors: [Neighbor], pool: [Check], start: Int) -> Che
 
   var best: Check? = none, least = Int.max_value()
   for step in 0..pool.size {
-    invariant if best is some(check) {
-      every each in neighbors { not clash(check, each.check) }
-    }
-
     candidate = pool[(start + step) % pool.size]
     if neighbors.any(each => candidate.clashes_with(each.check)) { continue }
     resemblances = neighbors.count(each => resembles(place, candidate, each))

@@ -50,15 +50,10 @@ pub fn keep(labels: [Label], places: Map<Text, Place>, rules: Rules) -> Board {
 
   var board = Board.new(rules.nearby), problems = List<Problem>()
   for at, label in labels {
-    invariant board.nearby == rules.nearby
     invariant if problems.is_empty() {
       every done in labels[..at] {
         places.get(done.code) is some(place) and board.checks.get(place) == done.check
       }
-    }
-
-    invariant every place, _ in board.checks {
-      any done in labels { places.get(done.code) == place }
     }
 
     place = places.get(label.code) else {

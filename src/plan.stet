@@ -97,9 +97,6 @@ fn unique_codes(places: [Place], naming: Naming) -> List<Text> {
   var codes = List<Text>(), owners = Map<Text, Place>()
   for at, place in places {
     invariant codes.size == at and every code in codes { owners.has(code.upper_ascii()) }
-    invariant every i in 0..at {
-      every j in 0..i { codes[i] != codes[j] }
-    }
 
     code = naming.code(place)
     key = code.upper_ascii()

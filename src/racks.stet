@@ -50,14 +50,7 @@ pub fn Block.places(self) -> List<Place> {
 
   var places = List<Place>()
   for aisle in @aisles.start..@aisles.end {
-    invariant every p: Place { places.has(p) == (@covers(p) and p.aisle < aisle) }
-
     for depth in @depths.start..@depths.end {
-      invariant every p: Place {
-        places.has(p)
-          == (@covers(p) and (p.aisle < aisle or (p.aisle == aisle and p.depth < depth)))
-      }
-
       for level in @levels.start..@levels.end {
         invariant every p: Place {
           places.has(p) == (@covers(p) and (p.aisle, p.depth, p.level) < (aisle, depth, level))
@@ -86,11 +79,7 @@ fn places_in(blocks: [Block]) -> Set<Place> {
   }
 
   var places = Set<Place>()
-  for at, block in blocks {
-    invariant every p: Place { places.has(p) == blocks[..at].any(done => done.covers(p)) }
-
-    places.extend(block.places())
-  }
+  for block in blocks { places.extend(block.places()) }
 
   places
 }

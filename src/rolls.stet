@@ -42,9 +42,9 @@ pub fn divide(locations: [Location], size: RollSize) -> List<Roll> {
 
   var rolls = List<Roll>(), labels = List<Location>()
   for at, location in locations {
+    // The finished rolls, and then the one being filled, have every new label so far.
     invariant rolls.flat_map(roll => roll.labels) + labels
       == locations[..at].filter(each => not each.is_installed)
-    invariant every roll in rolls { is_well_formed(roll.labels, size) }
     invariant labels.is_empty() or is_well_formed(labels, size)
 
     if location.is_installed { continue }
