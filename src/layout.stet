@@ -249,11 +249,11 @@ fn Layout.add_rack(edit self, area: Area) {
   @racks.built.append(blocks)
 }
 
-// Returns the parts of the racks that the area takes out. If there are none, the manager meant some
-// other place, which would get labels that it shouldn't have.
+// Returns the blocks of an area that's taken out of the racks. If it touches none, the manager
+// meant some other place, which would get labels that it shouldn't have.
 fn Layout.gap(self, area: Area) -> List<Block> {
-  gap = area.blocks(@naming).flat_map(block => @racks.built.filter_map(rack => rack.overlap(block)))
-  if gap.is_empty() { fail Mistake { message: "there's no rack there" } }
+  gap = area.blocks(@naming)
+  if @racks.built_parts(gap).is_empty() { fail Mistake { message: "there's no rack there" } }
   gap
 }
 

@@ -31,7 +31,7 @@ pub fn Block.covers(self, place: Place) -> Bool {
     and @levels.has(place.level)
 }
 
-pub fn Block.overlap(self, other: Block) -> Block? {
+fn Block.overlap(self, other: Block) -> Block? {
   claim every place: Place {
     (result is some(common) and common.covers(place)) == (@covers(place) and other.covers(place))
   }
@@ -64,7 +64,8 @@ pub fn Block.places(self) -> List<Place> {
   places
 }
 
-// Blocks may overlap, in one list or between them.
+// Blocks may overlap, in one list or between them. Missing spaces and tunnels are kept whole, even
+// where there's no rack, since a tunnel also passes under a rack that begins above it.
 pub data Racks { built: List<Block> = [], missing: List<Block> = [], tunnels: List<Block> = [] }
 
 pub spec fn Racks.is_real(self, place: Place) -> Bool {
@@ -84,10 +85,21 @@ fn places_in(blocks: [Block]) -> Set<Place> {
   places
 }
 
+// Returns the parts of these blocks that are inside a rack.
+pub fn Racks.built_parts(self, blocks: [Block]) -> List<Block> {
+  claim every place: Place {
+    result.any(part => part.covers(place))
+      == (blocks.any(block => block.covers(place)) and @built.any(rack => rack.covers(place)))
+  }
+
+  blocks.flat_map(block => @built.filter_map(rack => rack.overlap(block)))
+}
+
 fn Racks.real_places(self) -> Set<Place> {
   claim every place: Place { result.has(place) == @is_real(place) }
 
-  places_in(@built).difference(places_in(@missing)).difference(places_in(@tunnels))
+  // A gap is cut to the racks first, since one that doesn't give its bays has no end.
+  places_in(@built).difference(places_in(@built_parts(@missing + @tunnels)))
 }
 
 // A snake goes up one aisle and back down the next. One way goes up every aisle from the front.

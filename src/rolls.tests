@@ -37,3 +37,13 @@ test "a shelf over a tunnel has an arrow, and one over a missing space doesn't" 
     "reach D\nrack aisle 1 bays 1-2 levels A-C\ntunnel bay 1 level A\nmissing bay 2 level A"
   ) == "11B^ 11C^ 12B 12C"
 }
+
+test "a tunnel counts under a rack that begins above it" {
+  racks = "rack aisle 1 bays 1-4\nrack aisle 1 bays 5-6 levels B-D"
+  expect stuck_on("{racks}\ntunnel bays 3-6 level A")
+    .ends_with("13B^ 13C^ 13D^ 14B^ 14C^ 14D^ 15B^ 15C^ 15D^ 16B^ 16C^ 16D^")
+}
+
+test "a tunnel that runs far past the racks costs no more than one that ends with them" {
+  expect stuck_on("rack aisle 1 bay 1\ntunnel bays 1-2000000000 level A") == "11B^ 11C^ 11D^"
+}
