@@ -3,7 +3,7 @@ import ./board { Distance, Nearby }
 import ./checks
 import ./installed
 import ./naming { Bay, Mistake, Naming, Numbering }
-import ./racks { Block, Racks, Side, Span, Walk }
+import ./racks { Block, Place, Racks, Side, Span, Walk }
 import ./rolls
 import ./spoken { Check }
 import ./zpl
@@ -52,6 +52,9 @@ table stage(keyword: Keyword) -> Int {
 type Line { number: Int, keyword: Keyword, words: List<Text> }
 
 pub fn parse(text: Str) -> Layout {
+  // The racks, missing spaces and tunnels are just what their lines describe, in any order.
+  claim if succeeds { has_areas_of(result, read_lines(text)) }
+
   lines = read_lines(text)
   for needed in [Keyword.aisles, :levels, :pattern, :rack] {
     if not lines.any(line => line.keyword == needed) {
@@ -60,13 +63,42 @@ pub fn parse(text: Str) -> Layout {
   }
 
   var layout = Layout { naming: Naming { aisles: [], levels: [], pattern: [] } }
-  for line in lines.sorted_by(line => stage(line.keyword)) {
+  staged = lines.sorted_by(line => stage(line.keyword))
+  for at, line in staged {
+    invariant has_areas_of(layout, staged[..at])
+
     layout.apply(line.keyword, line.words) catch Mistake { message } {
       fail LayoutError { line: line.number, message }
     }
   }
 
   layout
+}
+
+spec fn has_areas_of(layout: Layout, lines: [Line]) -> Bool {
+  every keyword: Keyword {
+    every place: Place {
+      layout.is_marked(keyword, place) == any line in lines {
+        line.keyword == keyword and describes(keyword, line.words, layout.naming, place)
+      }
+    }
+  }
+}
+
+// Whether the layout has the place in a rack, a missing space or a tunnel, as the keyword says.
+spec fn Layout.is_marked(self, keyword: Keyword, place: Place) -> Bool {
+  match keyword {
+    :rack => @racks.built.any(block => block.covers(place))
+    :missing => @racks.missing.any(block => block.covers(place))
+    :tunnel => @racks.tunnels.any(block => block.covers(place))
+    else => false
+  }
+}
+
+spec fn describes(keyword: Keyword, words: [Text], names: Naming, place: Place) -> Bool {
+  keyword is :rack | :missing | :tunnel
+    and read_area(words, names) returns area
+    and area.holds(place, names)
 }
 
 fn read_lines(text: Str) -> List<Line> {
@@ -98,6 +130,17 @@ fn read_lines(text: Str) -> List<Line> {
 }
 
 fn Layout.apply(edit self, keyword: Keyword, words: [Text]) {
+  claim if stage(keyword) > 0 { @naming == old @naming }
+  claim if succeeds {
+    every kind: Keyword {
+      every place: Place {
+        @is_marked(kind, place)
+          == ((old self).is_marked(kind, place)
+            or (kind == keyword and describes(keyword, words, @naming, place)))
+      }
+    }
+  }
+
   value = words.join(" ")
   match keyword {
     :aisles => @naming.aisles = read_names(words)
@@ -175,6 +218,14 @@ type Area {
   levels: Span? = none,
 }
 
+spec fn Area.holds(self, place: Place, names: Naming) -> Bool {
+  (first, last) = @bays else (1, Size.largest())
+  (@aisles else Span { start: 0, end: names.aisles.size }).has(place.aisle)
+    and (@side else place.side) == place.side
+    and first <= names.bay(place) <= last
+    and (@levels else Span { start: 0, end: names.levels.size }).has(place.level)
+}
+
 fn read_area(words: [Text], names: Naming) -> Area {
   var area = Area {}
   for pair in words.chunks(2) {
@@ -223,6 +274,10 @@ fn read_bay(word: Str) -> Bay {
 
 // Returns a block for each side that the area has bays on.
 fn Area.blocks(self, names: Naming) -> List<Block> {
+  claim every place: Place {
+    result.any(block => block.covers(place)) == @holds(place, names)
+  }
+
   var blocks = List<Block>()
   (first, last) = @bays else (1, Size.largest())
   for side in Side.all {
