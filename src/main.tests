@@ -3,7 +3,7 @@ import server/scenarios {
   CommandResult, check_all_or_nothing, check_concurrent, read_file, run_command, start_command,
   write_file,
 }
-import ./model { Spot, Warehouse }
+import ./model { Area, Spot, Warehouse }
 
 const small = """
   aisles 01-02
@@ -175,9 +175,9 @@ fn csv_rows(path: Str) -> List<List<Text>> {
   text.lines()[1..].map(line => line.split(',').map(cell => "{cell}"))
 }
 
-fn spot_cells(spot: Spot, check: Str) -> Text {
-  side = if spot.side == "L" { "left" } else { "right" }
-  "{spot.code()},{check},{spot.aisle},{side},{spot.bay},{spot.level}"
+fn spot_cells(warehouse: Warehouse, spot: Spot, check: Str) -> Text {
+  side = if spot.is_left { "left" } else { "right" }
+  "{warehouse.code(spot)},{check},{spot.aisle},{side},{spot.bay},{spot.level}"
 }
 
 // Compares a run's import file with the model, and returns each code's check number.
@@ -187,18 +187,36 @@ fn check_import(folder: Str, warehouse: Warehouse, kept: Map<Text, Text>) -> Map
   expect rows.size == spots.size
   for at, spot in spots {
     check = rows[at][2]
-    label = if kept.has(spot.code()) { "installed" } else { "new" }
+    installed = kept.get(warehouse.code(spot))
+    label = if installed is none { "new" } else { "installed" }
     expect rows[at].join(",")
-      == "{at + 1},{spot_cells(spot, kept.get(spot.code()) else check)},{label}"
+      == "{at + 1},{spot_cells(warehouse, spot, installed else check)},{label}"
     expect check.size == if warehouse.has_three_digits { 3 } else { 2 }
     backward = check.bytes.reversed()
     for before in 0..at {
       theirs = rows[before][2]
-      if model.are_near(spot, spots[before]) { expect theirs != check and theirs.bytes != backward }
+      if warehouse.are_near(spot, spots[before]) {
+        expect theirs != check and theirs.bytes != backward
+      }
     }
   }
 
   Map.of(rows, row => (row[1], row[2]))
+}
+
+fn check_label(label: Str, warehouse: Warehouse, spot: Spot, check: Str, position: Str) {
+  size = if warehouse.is_300_dpi { "^PW1200^LL600" } else { "^PW812^LL406" }
+  expect label.starts_with("^XA{size}")
+  expect label.contains("^GD") == warehouse.has_arrow(spot)
+  code = warehouse.code(spot)
+  mount = if warehouse.has_arrow(spot) {
+    "LEVEL {spot.level}|{position}, on upright"
+  } else {
+    "{position}, on beam"
+  }
+
+  fields = label.lines().filter_map(line => line.cut_text("^FD").1?.trim_suffix("^FS"))
+  expect fields.join("|") == "{code}|{code}|{check}|{mount}"
 }
 
 // Compares a run's rolls and their sheet with the model, and with the import file's numbers.
@@ -208,14 +226,15 @@ fn check_rolls(folder: Str, warehouse: Warehouse, spots: [Spot], checks: Map<Tex
   for index, roll in expected {
     number = (index + 1).zero_pad("{expected.size}".size)
     file = read_file("{folder}/roll-{number}-aisle-{roll[0].aisle}.zpl") else ""
-    labels = file.split_text("^XZ\n").filter(label => label != "")
+    printed = file.split_text("^XZ\n").filter(label => label != "")
+    labels = if warehouse.is_rewound { printed.reversed() } else { printed }
     expect labels.size == roll.size
     for at, spot in roll {
-      check = checks[spot.code()]
-      expect labels[at].count("^FD{spot.code()}^FS") == 2 and labels[at].contains("^FD{check}^FS")
-      expect labels[at].contains("^GD") == warehouse.has_arrow(spot)
+      check = checks[warehouse.code(spot)]
+      position = "roll {index + 1}, label {at + 1} of {roll.size}"
+      check_label(labels[at], warehouse, spot, check, position)
       mount = if warehouse.has_arrow(spot) { "upright,up" } else { "beam,none" }
-      sheet.push("{index + 1},{at + 1},{spot_cells(spot, check)},{mount}")
+      sheet.push("{index + 1},{at + 1},{spot_cells(warehouse, spot, check)},{mount}")
     }
   }
 
@@ -223,11 +242,7 @@ fn check_rolls(folder: Str, warehouse: Warehouse, spots: [Spot], checks: Map<Tex
 }
 
 // The second run has another seed, so only the labels that it's told to keep stay as they were.
-test "every file matches the model, before and after some labels are installed" (
-  warehouse: Warehouse,
-  one_in: model.Count,
-) with scenarios {
-  set_time_limit(120s)
+fn check_two_runs(warehouse: Warehouse, one_in: model.Count) {
   spots = warehouse.walk()
   with_tool(() => {
     write_file("layout", warehouse.layout())
@@ -243,7 +258,7 @@ test "every file matches the model, before and after some labels are installed" 
 
     var kept = Map<Text, Text>(), declared = "location,check\n"
     for at in 0..spots.size by one_in {
-      code = spots[at].code()
+      code = warehouse.code(spots[at])
       kept[code] = checks[code]
       declared.add("{code},{checks[code]}\n")
     }
@@ -251,7 +266,42 @@ test "every file matches the model, before and after some labels are installed" 
     write_file("kept", declared)
     write_file("layout", Warehouse { ..warehouse, seed: warehouse.seed +% 1 }.layout())
     expect run_command("write layout --installed kept --out second").exit_code == 0
-    rest = spots.filter(spot => not kept.has(spot.code()))
+    rest = spots.filter(spot => not kept.has(warehouse.code(spot)))
     check_rolls("second", warehouse, rest, check_import("second", warehouse, kept))
   })
+}
+
+test "every file matches the model, before and after some labels are installed" (
+  warehouse: Warehouse,
+  one_in: model.Count,
+) with scenarios {
+  set_time_limit(120s)
+  check_two_runs(warehouse.without_slips(), one_in)
+}
+
+// Generated warehouses tend to be small, so this one is as full as the model allows. Its last bays
+// begin above a tunnel.
+test "every file matches the model in a full warehouse, with each way of numbering" with scenarios {
+  set_time_limit(120s)
+  low = Area { aisles: none, is_left: none, bays: (1, 7), levels: none }
+  warehouse = Warehouse {
+    aisles: 4,
+    racks: [low, Area { ..low, bays: (8, 9), levels: (2, 4) }],
+    gaps: [
+      :tunnel(Area { ..low, bays: (7, 9) }, 1),
+      :missing(Area { ..low, aisles: (2, 2), bays: (1, 9) }),
+    ],
+    numbering: each(model.Numbering.all),
+    has_own_side_names: true,
+    is_one_way: false,
+    has_three_digits: false,
+    nearby: each((3, 1), (1, 3)),
+    seed: 1,
+    reach: 3,
+    roll_size: 9,
+    is_300_dpi: true,
+    is_rewound: true,
+  }
+
+  check_two_runs(warehouse, 2)
 }

@@ -1,32 +1,129 @@
 // A slow and obvious account of a small warehouse, written from the spec's words. It shares no code
 // with the program, and sees only the layout that goes in and the files that come out.
+import random
 
 pub type Count = Int where 1 <= it <= 4
 pub type BayNumber = Int where 1 <= it <= 9
+pub type Numbering = odd_left | odd_right | per_side
 
-pub data Gap { aisle: Count, bay: BayNumber, level: Count, is_tunnel: Bool }
+// The ends of a range can be in either order.
+pub data Area {
+  aisles: (Count, Count)?,
+  is_left: Bool?,
+  bays: (BayNumber, BayNumber),
+  levels: (Count, Count)?,
+}
+
+pub type Gap = missing(Area) | tunnel(Area, top: Count)
 
 pub data Warehouse {
   aisles: Count,
-  bays: BayNumber,
-  levels: Count,
-  reach: Count,
-  roll_size: BayNumber,
-  is_per_side: Bool,
+  racks: List<Area>,
+  gaps: List<Gap>,
+  numbering: Numbering,
+  has_own_side_names: Bool,
   is_one_way: Bool,
   has_three_digits: Bool,
+  nearby: (Count, Count)?,
   seed: u8,
-  gaps: List<Gap>,
-}
+  reach: Count?,
+  roll_size: BayNumber,
+  is_300_dpi: Bool,
+  is_rewound: Bool,
+} where racks.size >= 1
 
 // `column` counts the bays from the front, whatever their numbers are.
-pub data Spot { aisle: Int, side: Text, bay: Int, column: Int, level: Int }
+pub data Spot { aisle: Int, is_left: Bool, bay: Int, column: Int, level: Int }
 
-pub fn Spot.code(self) -> Text { "{@aisle}{@side}-{@bay.zero_pad(2)}-{@level}" }
+pub fn Warehouse.code(self, spot: Spot) -> Text {
+  (left, right) = if @has_own_side_names { ("N", "S") } else { ("L", "R") }
+  "{spot.aisle}{if spot.is_left { left } else { right }}-{spot.bay.zero_pad(2)}-{spot.level}"
+}
 
-// The program refuses a gap where there's no rack, which has its own test.
-fn Warehouse.real_gaps(self) -> List<Gap> {
-  @gaps.filter(gap => gap.aisle <= @aisles and gap.bay <= @bays and gap.level <= @levels)
+fn is_between(number: Int, one: Int, other: Int) -> Bool {
+  one <= number <= other or other <= number <= one
+}
+
+fn Area.has(self, spot: Spot) -> Bool {
+  (aisles, levels) = (@aisles else (1, 4), @levels else (1, 4))
+  is_between(spot.aisle, aisles.0, aisles.1)
+    and (@is_left else spot.is_left) == spot.is_left
+    and is_between(spot.bay, @bays.0, @bays.1)
+    and is_between(spot.level, levels.0, levels.1)
+}
+
+fn range(part: Str, one: Int, other: Int) -> Text {
+  if one == other { " {part} {one}" } else { " {part}s {one}-{other}" }
+}
+
+// An aisle past the last one is written as the last one.
+fn Area.within_aisles(self, last: Count) -> Area {
+  (one, other) = @aisles else return self
+  Area { ..self, aisles: (min(one, last), min(other, last)) }
+}
+
+fn Area.words(self) -> Text {
+  var words = range("bay", @bays.0, @bays.1)
+  if @aisles is some((one, other)) { words.add(range("aisle", one, other)) }
+  if @levels is some((one, other)) { words.add(range("level", one, other)) }
+  if @is_left is some(is_left) {
+    words.add(if is_left { " side left" } else { " side right" })
+  }
+
+  words
+}
+
+fn Gap.area(self) -> Area {
+  match self {
+    :missing(area) => area
+    :tunnel(area, top) => Area { ..area, levels: (1, top) }
+  }
+}
+
+// Returns the spots of a bay and the one across from it, whether or not they have a rack.
+fn Warehouse.spots_in(self, aisle: Int, column: Int) -> List<Spot> {
+  var spots = List<Spot>()
+  for is_left in [true, false] {
+    is_odd = is_left == (@numbering == :odd_left)
+    bay = if @numbering == :per_side {
+      column
+    } else if is_odd {
+      2 * column - 1
+    } else {
+      2 * column
+    }
+
+    for level in 1..=4 { spots.push(Spot { aisle, is_left, bay, column, level }) }
+  }
+
+  spots
+}
+
+fn Warehouse.all_spots(self) -> List<Spot> {
+  var spots = List<Spot>()
+  for aisle in 1..=@aisles {
+    for column in 1..=9 { spots.append(@spots_in(aisle, column)) }
+  }
+
+  spots
+}
+
+// The program refuses a rack whose bay is on the other side, and a gap where there's no rack. Those
+// have their own tests.
+pub fn Warehouse.without_slips(self) -> Warehouse {
+  spots = @all_spots()
+  racks = @racks.map(rack => {
+    area = rack.within_aisles(@aisles)
+    if spots.any(spot => area.has(spot)) { area } else { Area { ..area, is_left: none } }
+  })
+
+  built = spots.filter(spot => racks.any(rack => rack.has(spot)))
+  gaps = @gaps.map(gap => match gap {
+    :missing(area) => Gap.missing(area.within_aisles(@aisles))
+    :tunnel(area, top) => Gap.tunnel(area.within_aisles(@aisles), top)
+  })
+
+  Warehouse { ..self, racks, gaps: gaps.filter(gap => built.any(spot => gap.area().has(spot))) }
 }
 
 pub fn Warehouse.layout(self) -> Text {
@@ -34,39 +131,41 @@ pub fn Warehouse.layout(self) -> Text {
     "aisles 1-{@aisles}",
     "levels 1-4",
     `pattern {aisle}{side}-{bay:2}-{level}`,
-    "rack bays 1-{@bays} levels 1-{@levels}",
-    "reach {@reach}",
     "roll {@roll_size}",
     "seed {@seed}",
   ]
-  if @is_per_side { lines.push("numbering per-side") }
-  if @is_one_way { lines.push("walk one-way") }
-  if @has_three_digits { lines.push("digits 3") }
-  for gap in @real_gaps() {
-    what = if gap.is_tunnel { "tunnel levels 1-" } else { "missing level " }
-    lines.push("{what}{gap.level} aisle {gap.aisle} bay {gap.bay}")
+  for rack in @racks { lines.push("rack{rack.words()}") }
+  for gap in @gaps {
+    lines.push("{if gap is :missing(_) { "missing" } else { "tunnel" }}{gap.area().words()}")
   }
 
+  if @nearby is some((bays, levels)) { lines.push("nearby bays {bays} levels {levels}") }
+  if @reach is some(level) { lines.push("reach {level}") }
+
+  // With an odd seed, the settings that have their default values are written too.
+  settings = [
+    (
+      @numbering == :odd_left,
+      "numbering odd-left",
+      "numbering {@numbering.name.replace("_", "-")}",
+    ),
+    (not @has_own_side_names, "sides L R", "sides N S"),
+    (not @is_one_way, "walk snake", "walk one-way"),
+    (not @has_three_digits, "digits 2", "digits 3"),
+    (not @is_300_dpi, "dpi 203", "dpi 300"),
+    (not @is_rewound, "feed direct", "feed rewound"),
+  ]
+  for (is_default, usual, other) in settings {
+    if not is_default { lines.push(other) } else if @seed % 2 == 1 { lines.push(usual) }
+  }
+
+  var rng = random.new(@seed)
+  rng.shuffle(edit lines)
   lines.join("\n")
 }
 
-fn Warehouse.gaps_in_bay(self, spot: Spot) -> List<Gap> {
-  @real_gaps().filter(gap => gap.aisle == spot.aisle and gap.bay == spot.bay)
-}
-
-fn Warehouse.spots_in(self, aisle: Int, column: Int) -> List<Spot> {
-  var spots = List<Spot>()
-  for (side, street_number) in [("L", 2 * column - 1), ("R", 2 * column)] {
-    bay = if @is_per_side { column } else { street_number }
-    for level in 1..=@levels {
-      spot = Spot { aisle, side, bay, column, level }
-      is_gone =
-        @gaps_in_bay(spot).any(gap => gap.level == level or (gap.is_tunnel and level < gap.level))
-      if bay <= @bays and not is_gone { spots.push(spot) }
-    }
-  }
-
-  spots
+fn Warehouse.is_real(self, spot: Spot) -> Bool {
+  @racks.any(rack => rack.has(spot)) and not @gaps.any(gap => gap.area().has(spot))
 }
 
 pub fn Warehouse.walk(self) -> List<Spot> {
@@ -74,7 +173,8 @@ pub fn Warehouse.walk(self) -> List<Spot> {
   for aisle in 1..=@aisles {
     before = route.size
     for step in 1..=9 {
-      route.append(@spots_in(aisle, if is_at_back { 10 - step } else { step }))
+      column = if is_at_back { 10 - step } else { step }
+      route.append(@spots_in(aisle, column).filter(spot => @is_real(spot)))
     }
 
     if route.size > before and not @is_one_way { is_at_back = not is_at_back }
@@ -84,7 +184,8 @@ pub fn Warehouse.walk(self) -> List<Spot> {
 }
 
 pub fn Warehouse.has_arrow(self, spot: Spot) -> Bool {
-  spot.level > @reach or @gaps_in_bay(spot).any(gap => gap.is_tunnel)
+  floor = Spot { ..spot, level: 1 }
+  spot.level > (@reach else 2) or @gaps.any(gap => gap is :tunnel(_, _) and gap.area().has(floor))
 }
 
 pub fn Warehouse.rolls(self, spots: [Spot]) -> List<List<Spot>> {
@@ -98,9 +199,11 @@ pub fn Warehouse.rolls(self, spots: [Spot]) -> List<List<Spot>> {
   rolls
 }
 
-pub fn are_near(a: Spot, b: Spot) -> Bool {
+pub fn Warehouse.are_near(self, a: Spot, b: Spot) -> Bool {
+  (near_bays, near_levels) = @nearby else (2, 2)
   match ((a.aisle - b.aisle).abs(), (a.column - b.column).abs(), (a.level - b.level).abs()) {
-    (0, 0, _) | (0, 1..=2, 0..=2) | (1, 0, 0) => true
+    (0, 0, _) | (1, 0, 0) => true
+    (0, bays, levels) => bays <= near_bays and levels <= near_levels
     else => false
   }
 }
