@@ -12,6 +12,12 @@ pub table Numbering | word: Str {
 pub type Bay = Size where it >= 1
 
 pub fn Numbering.bay(self, side: Side, depth: Size) -> Int {
+  // Bays count from 1 at the front, and bays 1 and 2 face each other if the sides take turns.
+  claim depth == if self == :per_side { result - 1 } else { (result - 1) / 2 }
+  claim result >= 1
+  claim if self == :odd_left { (result % 2 == 1) == (side == :left) }
+  claim if self == :odd_right { (result % 2 == 1) == (side == :right) }
+
   match (self, side) {
     (:per_side, _) => depth + 1
     (:odd_left, :left) | (:odd_right, :right) => 2 * depth + 1
@@ -41,9 +47,31 @@ pub data Naming {
   pattern: List<Piece>,
 }
 
+// The pattern, with this place's names in its fields.
+pub spec fn Naming.spelling(self, place: Place) -> [u8] {
+  @pattern.flat_map(piece => @piece_spelling(piece, place))
+}
+
+spec fn Naming.piece_spelling(self, piece: Piece, place: Place) -> [u8] {
+  match piece {
+    :literal(text) => text.bytes
+    :aisle => if @aisles.get(place.aisle) is some(name) { name.bytes } else { [] }
+    :side => match place.side {
+      :left => @left.bytes
+      :right => @right.bytes
+    }
+    :bay(width) => zero_padded(@numbering.bay(place.side, place.depth), width)
+    :level => if @levels.get(place.level) is some(name) { name.bytes } else { [] }
+  }
+}
+
 pub fn Naming.code(self, place: Place) -> Text {
+  claim result == @spelling(place)
+
   var code = ""
-  for piece in @pattern {
+  for at, piece in @pattern {
+    invariant code == @pattern[..at].flat_map(done => @piece_spelling(done, place))
+
     match piece {
       :literal(text) => code.add(text)
       :aisle => code.add(@aisles[place.aisle])

@@ -31,10 +31,15 @@ pub fn make(layout: Layout) -> List<Location> {
     }
   }
 
-  // No two have the same code.
+  // Each has the code that the pattern gives its own place.
+  claim if succeeds {
+    every each in result { each.code == layout.naming.spelling(each.place) }
+  }
+
+  // No two have the same code, even if case is ignored.
   claim if succeeds {
     every i in 0..result.size {
-      every j in 0..i { result[i].code != result[j].code }
+      every j in 0..i { not are_same_code(result[i].code, result[j].code) }
     }
   }
 
@@ -86,17 +91,29 @@ pub fn make(layout: Layout) -> List<Location> {
 }
 
 // Many warehouse systems ignore case, so codes that differ only in that count as the same.
+spec fn are_same_code(a: [u8], b: [u8]) -> Bool {
+  a.size == b.size and every at in 0..a.size { a[at].upper_ascii() == b[at].upper_ascii() }
+}
+
 fn unique_codes(places: [Place], naming: Naming) -> List<Text> {
   claim if succeeds { result.size == places.size }
   claim if succeeds {
+    every at, code in result { code == naming.spelling(places[at]) }
+  }
+
+  claim if succeeds {
     every i in 0..result.size {
-      every j in 0..i { result[i] != result[j] }
+      every j in 0..i { not are_same_code(result[i], result[j]) }
     }
   }
 
   var codes = List<Text>(), owners = Map<Text, Place>()
   for at, place in places {
     invariant codes.size == at and every code in codes { owners.has(code.upper_ascii()) }
+    invariant every i, code in codes { code == naming.spelling(places[i]) }
+    invariant every i in 0..at {
+      every j in 0..i { not are_same_code(codes[i], codes[j]) }
+    }
 
     code = naming.code(place)
     key = code.upper_ascii()
