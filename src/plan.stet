@@ -31,6 +31,9 @@ pub fn make(layout: Layout) -> List<Location> {
     }
   }
 
+  // They're in walking order.
+  claim if succeeds { is_in_walking_order(result, layout) }
+
   // Each has the code that the pattern gives its own place.
   claim if succeeds {
     every each in result { each.code == layout.naming.spelling(each.place) }
@@ -88,6 +91,14 @@ pub fn make(layout: Layout) -> List<Location> {
     check: board.checks[places[at]],
     is_installed: kept.checks.has(places[at]),
   })
+}
+
+pub spec fn is_in_walking_order(locations: [Location], layout: Layout) -> Bool {
+  every i in 0..locations.size {
+    every j in 0..i {
+      layout.racks.comes_before(locations[j].place, locations[i].place, layout.walk)
+    }
+  }
 }
 
 // Many warehouse systems ignore case, so codes that differ only in that count as the same.

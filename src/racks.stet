@@ -105,28 +105,75 @@ fn Racks.real_places(self) -> Set<Place> {
 // A snake goes up one aisle and back down the next. One way goes up every aisle from the front.
 pub type Walk = snake | one_way
 
-// An aisle that has no locations isn't walked, so the snake doesn't turn for it.
-fn aisles_walked_back(places: Set<Place>, walk: Walk) -> Set<Size> {
+// The picker goes aisle by aisle and bay by bay, the left side before the right, and from the floor
+// up.
+pub spec fn Racks.comes_before(self, a: Place, b: Place, walk: Walk) -> Bool {
+  if a.aisle != b.aisle { return a.aisle < b.aisle }
+  if a.depth != b.depth { return (a.depth > b.depth) == @is_walked_back(a.aisle, walk) }
+  if a.side != b.side { return a.side == :left }
+  a.level < b.level
+}
+
+// Nobody is sent back to an aisle or a bay that they've left, or made to turn round in an aisle.
+pub proof fn no_step_is_retraced(racks: Racks, walk: Walk, a: Place, b: Place, c: Place) {
+  require racks.comes_before(a, b, walk), racks.comes_before(b, c, walk), a.aisle == c.aisle
+  claim b.aisle == a.aisle and min(a.depth, c.depth) <= b.depth <= max(a.depth, c.depth)
+}
+
+// The first aisle is walked from the front, and a snake turns after each aisle that has locations.
+spec fn Racks.is_walked_back(self, aisle: Int, walk: Walk) -> Bool {
+  if walk == :one_way or aisle <= 0 { return false }
+  @is_walked_back(aisle - 1, walk) != @has_locations_in(aisle - 1)
+}
+
+spec fn Racks.has_locations_in(self, aisle: Int) -> Bool {
+  any place: Place { place.aisle == aisle and @is_real(place) }
+}
+
+proof fn no_turn_in_empty_aisles(racks: Racks, from: Int, to: Int) {
+  require 0 <= from <= to, every aisle in from..to { not racks.has_locations_in(aisle) }
+  claim racks.is_walked_back(to, :snake) == racks.is_walked_back(from, :snake)
+}
+
+fn Racks.aisles_walked_back(self, places: Set<Place>, walk: Walk) -> Set<Size> {
+  proved require every place: Place { places.has(place) == @is_real(place) }
+  claim every place in places {
+    result.has(place.aisle) == @is_walked_back(place.aisle, walk)
+  }
+
   var backward = Set<Size>()
   if walk == :one_way { return backward }
   var aisles = Set<Size>()
   for place in places { aisles.add(place.aisle) }
-  for turn, aisle in aisles.keys().sorted() {
+  prove every aisle: Size { aisles.has(aisle) == @has_locations_in(aisle) }
+  walked = aisles.keys().sorted()
+  prove every i in 0..walked.size {
+    every j in 0..i { walked[j] < walked[i] }
+  }
+
+  for turn, aisle in walked {
+    invariant every i in 0..walked.size { backward.has(walked[i]) == (i < turn and i % 2 == 1) }
+    invariant every i in 0..turn { @is_walked_back(walked[i], :snake) == (i % 2 == 1) }
+
+    proof no_turn_in_empty_aisles(self, if turn == 0 { 0 } else { walked[turn - 1] + 1 }, aisle)
     if turn % 2 == 1 { backward.add(aisle) }
   }
 
   backward
 }
 
-// Goes aisle by aisle and bay by bay, the left side before the right, and from the floor up.
 pub fn Racks.in_walking_order(self, walk: Walk) -> List<Place> {
   claim every place: Place { result.has(place) == @is_real(place) }
   claim every i in 0..result.size {
     every j in 0..i { result[i] != result[j] }
   }
 
+  claim every i in 0..result.size {
+    every j in 0..i { @comes_before(result[j], result[i], walk) }
+  }
+
   places = @real_places()
-  backward = aisles_walked_back(places, walk)
+  backward = @aisles_walked_back(places, walk)
   places.keys().sorted_by(place => {
     progress = if backward.has(place.aisle) { -place.depth } else { Int(place.depth) }
     (place.aisle, progress, Int(place.side), place.level)

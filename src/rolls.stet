@@ -1,4 +1,5 @@
 // Divides the new labels into rolls. The crew that sticks them on follows the picker's route.
+import ./layout { Layout }
 import ./plan { Location }
 import ./racks { Place, Racks }
 
@@ -58,6 +59,14 @@ pub fn divide(locations: [Location], size: RollSize) -> List<Roll> {
 
   if not labels.is_empty() { rolls.push(Roll { labels }) }
   rolls
+}
+
+// A crew that uses the rolls in turn follows the picker's route.
+pub proof fn rolls_are_in_walking_order(layout: Layout) {
+  claim if plan.make(layout) returns locations
+      and divide(locations, layout.rolls.size) returns all {
+    plan.is_in_walking_order(all.flat_map(roll => roll.labels), layout)
+  }
 }
 
 spec fn is_well_formed(labels: [Location], size: Int) -> Bool {
