@@ -1,10 +1,10 @@
 // Labels that are on the racks already, and have to keep their numbers.
 import csv
-import ./board { Board }
+import ./board { Board, are_nearby }
 import ./checks { Rules }
 import ./naming { Naming }
 import ./racks { Place }
-import ./spoken { Check }
+import ./spoken { Check, clash }
 
 pub data Label { code: Text, check: Check }
 
@@ -13,6 +13,28 @@ pub type Problem =
   | wrong_length(Label)
   | two_numbers(Label, other: Check)
   | too_alike(Label, neighbor: Place, theirs: Check)
+
+// Whether what the problem says is so. `places` has each location under its code.
+pub spec fn Problem.is_true(self, labels: [Label], places: Map<Text, Place>, rules: Rules) -> Bool {
+  match self {
+    :unknown_code(label) => labels.has(label) and not places.has(label.code)
+    :wrong_length(label) => labels.has(label) and label.check.length() != rules.length
+    :two_numbers(label, other) => labels.has(label)
+      and places.get(label.code) is some(place)
+      and is_declared(place, other, labels, places)
+      and other != label.check
+    :too_alike(label, neighbor, theirs) => labels.has(label)
+      and places.get(label.code) is some(place)
+      and is_declared(neighbor, theirs, labels, places)
+      and neighbor != place
+      and are_nearby(place, neighbor, rules.nearby)
+      and clash(label.check, theirs)
+  }
+}
+
+spec fn is_declared(place: Place, check: Check, labels: [Label], places: Map<Text, Place>) -> Bool {
+  any label in labels { places.get(label.code) == place and label.check == check }
+}
 
 pub fn Problem.explain(self, naming: Naming) -> Text {
   (label, reason) = match self {
@@ -43,13 +65,18 @@ pub fn keep(labels: [Label], places: Map<Text, Place>, rules: Rules) -> Board {
   }
 
   claim if succeeds {
-    every place, _ in result.checks {
-      any label in labels { places.get(label.code) == place }
-    }
+    every place, check in result.checks { is_declared(place, check, labels, places) }
+  }
+
+  claim if fails problems {
+    problems.all.size > 0
+      and every problem in problems.all { problem.is_true(labels, places, rules) }
   }
 
   var board = Board.new(rules.nearby), problems = List<Problem>()
   for at, label in labels {
+    invariant every place, check in board.checks { is_declared(place, check, labels, places) }
+    invariant every problem in problems { problem.is_true(labels, places, rules) }
     invariant if problems.is_empty() {
       every done in labels[..at] {
         places.get(done.code) is some(place) and board.checks.get(place) == done.check

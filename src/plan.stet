@@ -16,6 +16,34 @@ pub type Refusal =
   | installed(List<installed.Problem>)
   | no_number_left(Place)
 
+spec fn Refusal.is_deserved(self, layout: Layout) -> Bool {
+  match self {
+    :no_locations => every place: Place { not layout.racks.is_real(place) }
+    :same_code(code, first, second) => first != second
+      and layout.racks.is_real(first)
+      and layout.racks.is_real(second)
+      and are_same_code(layout.naming.spelling(first), code)
+      and are_same_code(layout.naming.spelling(second), code)
+    :installed(problems) => problems.size > 0 and any places: Map<Text, Place> {
+      is_directory(places, layout)
+        and every problem in problems { problem.is_true(layout.installed, places, layout.checks) }
+    }
+    :no_number_left(_) => true
+  }
+}
+
+// Whether the map has each real place under its code, and nothing else.
+spec fn is_directory(places: Map<Text, Place>, layout: Layout) -> Bool {
+  (every code, place in places {
+    layout.racks.is_real(place) and code == layout.naming.spelling(place)
+  })
+    and every place: Place {
+      if layout.racks.is_real(place) {
+        any _, listed in places { listed == place }
+      }
+    }
+}
+
 // Returns the locations in walking order.
 pub fn make(layout: Layout) -> List<Location> {
   // Every real place is listed once, and nothing else is.
@@ -74,10 +102,15 @@ pub fn make(layout: Layout) -> List<Location> {
     }
   }
 
+  // Whatever a refusal says is so.
+  claim if fails refusal { refusal.is_deserved(layout) }
+
   places = layout.racks.in_walking_order(layout.walk)
   if places.is_empty() { fail Refusal.no_locations }
   codes = unique_codes(places, layout.naming)
-  kept = installed.keep(layout.installed, by_code(codes, places), layout.checks) catch problems {
+  directory = by_code(codes, places)
+  prove is_directory(directory, layout)
+  kept = installed.keep(layout.installed, directory, layout.checks) catch problems {
     fail Refusal.installed(problems.all)
   }
 
@@ -118,9 +151,22 @@ fn unique_codes(places: [Place], naming: Naming) -> List<Text> {
     }
   }
 
+  claim if fails refusal {
+    refusal is :same_code(code, first, second) and any i in 0..places.size {
+      places[i] == second
+        and places[..i].has(first)
+        and code == naming.spelling(second)
+        and are_same_code(naming.spelling(first), code)
+    }
+  }
+
   var codes = List<Text>(), owners = Map<Text, Place>()
   for at, place in places {
     invariant codes.size == at and every code in codes { owners.has(code.upper_ascii()) }
+    invariant every key, owner in owners {
+      places[..at].has(owner) and are_same_code(naming.spelling(owner), key)
+    }
+
     invariant every i, code in codes { code == naming.spelling(places[i]) }
     invariant every i in 0..at {
       every j in 0..i { not are_same_code(codes[i], codes[j]) }
@@ -141,6 +187,8 @@ fn by_code(codes: [Text], places: [Place]) -> Map<Text, Place> {
   claim every code, place in result {
     any at in 0..codes.size { codes[at] == code and places[at] == place }
   }
+
+  claim every code in codes { result.has(code) }
 
   Map.of_pairs(List.filled_by(codes.size, at => (codes[at], places[at])))
 }
