@@ -125,7 +125,8 @@ pub fn Board.put(edit self, place: Place, check: Check) {
 pub fn Board.displace(edit self, place: Place, check: Check) -> List<Place> {
   claim @nearby == old @nearby and @checks.get(place) == check
   claim every other: Place {
-    other == place or result.has(other) or @checks.get(other) == (old @checks).get(other)
+    other == place
+      or @checks.get(other) == if result.has(other) { none } else { (old @checks).get(other) }
   }
 
   claim every other in result {

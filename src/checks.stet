@@ -21,10 +21,13 @@ pub fn fill(installed: Board, places: [Place], rules: Rules) -> Board {
     every place in places { result.checks.has(place) }
   }
 
+  claim if succeeds { adds_only(result, installed, spoken.pool(rules.length)) }
+
   pool = spoken.pool(rules.length)
   var board = copy installed, rng = random.new(rules.seed)
   for at, place in places {
     invariant board.nearby == installed.nearby and keeps(board, installed)
+    invariant adds_only(board, installed, pool)
     invariant every done in places[..at] { board.checks.has(done) }
 
     // Each place starts at a random number, so that a picker can't work one out from the last.
@@ -39,13 +42,20 @@ spec fn keeps(board: Board, installed: Board) -> Bool {
   every place, check in installed.checks { board.checks.get(place) == check }
 }
 
+// Whether each number that isn't installed is from the pool.
+spec fn adds_only(board: Board, installed: Board, pool: [Check]) -> Bool {
+  every place, check in board.checks { installed.checks.has(place) or pool.has(check) }
+}
+
 const max_moves = 2000
 
 // Numbers one place. In a crowded spot, it takes a number from neighbors whose labels are new, and
 // then numbers those again in the same way.
 fn settle(edit board: Board, place: Place, installed: Board, pool: [Check], start: Size) {
   proved require keeps(board, installed) and not installed.checks.has(place)
+  proved require adds_only(board, installed, pool)
   claim board.nearby == old board.nearby and keeps(board, installed)
+  claim adds_only(board, installed, pool)
   claim if succeeds {
     board.checks.has(place) and every had, _ in old board.checks { board.checks.has(had) }
   }
@@ -53,6 +63,7 @@ fn settle(edit board: Board, place: Place, installed: Board, pool: [Check], star
   var waiting: List<Place> = [place], moves = 0
   while waiting.pop() is some(next) {
     invariant board.nearby == old board.nearby and keeps(board, installed)
+    invariant adds_only(board, installed, pool)
     invariant every each in waiting { not installed.checks.has(each) }
     invariant board.checks.has(place) or waiting.has(place)
     invariant every had, _ in old board.checks { board.checks.has(had) or waiting.has(had) }
@@ -76,7 +87,7 @@ fn settle(edit board: Board, place: Place, installed: Board, pool: [Check], star
 fn least_taken(neighbors: [Neighbor], installed: Board, pool: [Check], start: Int) -> Check? {
   require 0 <= start < pool.size
   claim if result is some(check) {
-    every each in neighbors {
+    pool.has(check) and every each in neighbors {
       not (installed.checks.has(each.place) and clash(check, each.check))
     }
   }
@@ -92,7 +103,7 @@ fn least_taken(neighbors: [Neighbor], installed: Board, pool: [Check], start: In
 fn choose(place: Place, neighbors: [Neighbor], pool: [Check], start: Int) -> Check? {
   require 0 <= start < pool.size
   claim if result is some(check) {
-    every each in neighbors { not clash(check, each.check) }
+    pool.has(check) and every each in neighbors { not clash(check, each.check) }
   }
 
   var best: Check? = none, least = Int.max_value()

@@ -68,6 +68,10 @@ pub fn keep(labels: [Label], places: Map<Text, Place>, rules: Rules) -> Board {
     every place, check in result.checks { is_declared(place, check, labels, places) }
   }
 
+  claim if succeeds {
+    every _, check in result.checks { check.length() == rules.length }
+  }
+
   claim if fails problems {
     problems.all.size > 0
       and every problem in problems.all { problem.is_true(labels, places, rules) }

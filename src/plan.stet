@@ -85,6 +85,14 @@ pub fn make(layout: Layout) -> List<Location> {
     }
   }
 
+  // Every number has the layout's count of digits, and no new one begins with 0.
+  claim if succeeds {
+    every each in result {
+      each.check.length() == layout.checks.length
+        and (each.is_installed or each.check.suits_a_new_label(layout.checks.length))
+    }
+  }
+
   // An installed label keeps its number, and no other location is taken to have a label.
   claim if succeeds {
     every label in layout.installed {

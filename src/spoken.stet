@@ -73,18 +73,26 @@ fn is_teen_of(teen: Check, tens: Check) -> Bool {
   }
 }
 
-// The numbers for new labels. None begins with 0, which a spreadsheet would drop.
-pub fn pool(length: Length) -> List<Check> {
-  var checks = List<Check>()
-  for a in 1..=9 {
-    for b in 0..=9 {
-      if length == 2 {
-        checks.push(:two(u8(a), u8(b)))
-      } else {
-        for c in 0..=9 { checks.push(:three(u8(a), u8(b), u8(c))) }
-      }
-    }
+// A new label's number never begins with 0, which a spreadsheet would drop.
+pub spec fn Check.suits_a_new_label(self, length: Length) -> Bool {
+  match self {
+    :two(first, _) => length == 2 and first != 0
+    :three(first, _, _) => length == 3 and first != 0
   }
+}
 
-  checks
+pub spec fn pool_size(length: Length) -> Int {
+  if length == 2 { 90 } else { 900 }
+}
+
+// The numbers for new labels.
+pub fn pool(length: Length) -> List<Check> {
+  claim every check in result { check.suits_a_new_label(length) }
+  claim result.size == pool_size(length) and result.all_distinct(check => check)
+
+  if length == 2 {
+    List.filled_by(90, at => Check.two(u8(1 + at / 10), u8(at % 10)))
+  } else {
+    List.filled_by(900, at => Check.three(u8(1 + at / 100), u8(at / 10 % 10), u8(at % 10)))
+  }
 }
