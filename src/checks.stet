@@ -1,7 +1,7 @@
 // Chooses the check numbers. The board guarantees that nearby ones never clash, and this picks,
 // from the numbers that are left, one that's as easy as it can be to tell from its neighbors.
 import random
-import ./board { Board, Nearby, Neighbor }
+import ./board { Board, Nearby, Neighbor, are_nearby }
 import ./racks { Place }
 import ./spoken { Check, Length, clash }
 
@@ -23,15 +23,29 @@ pub fn fill(installed: Board, places: [Place], rules: Rules) -> Board {
 
   claim if succeeds { adds_only(result, installed, spoken.pool(rules.length)) }
 
+  // It gives up only at a place that's crowded by ones which are installed or came before it.
+  claim if fails stuck {
+    any at in 0..places.size {
+      places[at] == stuck.place
+        and not installed.checks.has(stuck.place)
+        and any crowd: List<Place> {
+          is_crowd(crowd, stuck.place, installed.nearby, spoken.pool_size(rules.length))
+            and every other in crowd { installed.checks.has(other) or places[..at].has(other) }
+        }
+    }
+  }
+
   pool = spoken.pool(rules.length)
   var board = copy installed, rng = random.new(rules.seed)
   for at, place in places {
     invariant board.nearby == installed.nearby and keeps(board, installed)
     invariant adds_only(board, installed, pool)
+    invariant every each, _ in board.checks { installed.checks.has(each) or places[..at].has(each) }
     invariant every done in places[..at] { board.checks.has(done) }
 
     // Each place starts at a random number, so that a picker can't work one out from the last.
     start = rng.below(pool.size)
+    proof hemming_takes_a_crowd(board, place, pool)
     if not installed.checks.has(place) { settle(edit board, place, installed, pool, start) }
   }
 
@@ -47,6 +61,44 @@ spec fn adds_only(board: Board, installed: Board, pool: [Check]) -> Bool {
   every place, check in board.checks { installed.checks.has(place) or pool.has(check) }
 }
 
+// Whether these are enough neighbors to rule out every number. Each can rule out two.
+pub spec fn is_crowd(crowd: [Place], place: Place, nearby: Nearby, numbers: Int) -> Bool {
+  2 * crowd.size >= numbers
+    and crowd.all_distinct(other => other)
+    and every other in crowd { other != place and are_nearby(place, other, nearby) }
+}
+
+spec fn is_hemmed_in(board: Board, place: Place, pool: [Check]) -> Bool {
+  every check in pool {
+    any other, taken in board.checks {
+      other != place and are_nearby(place, other, board.nearby) and clash(check, taken)
+    }
+  }
+}
+
+proof fn hemming_takes_a_crowd(board: Board, place: Place, pool: [Check]) {
+  require pool.all_distinct(check => check)
+  claim if is_hemmed_in(board, place, pool) {
+    any crowd: List<Place> {
+      is_crowd(crowd, place, board.nearby, pool.size)
+        and every other in crowd { board.checks.has(other) }
+    }
+  }
+
+  if not is_hemmed_in(board, place, pool) { return }
+  crowd =
+    board.checks.keys().filter(other => other != place and are_nearby(place, other, board.nearby))
+  taken = crowd.map(other => board.checks.get(other) else :two(0, 0))
+  ruled_out = taken + taken.map(check => check.reversed())
+  prove every check in pool {
+    any each in taken { clash(check, each) }
+  }
+
+  prove every check in pool { ruled_out.has(check) }
+  pigeonhole(pool, check => check, ruled_out)
+  prove is_crowd(crowd, place, board.nearby, pool.size)
+}
+
 const max_moves = 2000
 
 // Numbers one place. In a crowded spot, it takes a number from neighbors whose labels are new, and
@@ -60,10 +112,20 @@ fn settle(edit board: Board, place: Place, installed: Board, pool: [Check], star
     board.checks.has(place) and every had, _ in old board.checks { board.checks.has(had) }
   }
 
+  claim every each, _ in board.checks { each == place or (old board.checks).has(each) }
+  claim if fails stuck {
+    stuck.place == place and is_hemmed_in(old board, place, pool)
+  }
+
   var waiting: List<Place> = [place], moves = 0
   while waiting.pop() is some(next) {
     invariant board.nearby == old board.nearby and keeps(board, installed)
     invariant adds_only(board, installed, pool)
+    invariant every each, _ in board.checks { each == place or (old board.checks).has(each) }
+    invariant every each in waiting { each == place or (old board.checks).has(each) }
+    invariant waiting.is_empty()
+      or is_hemmed_in(old board, place, pool)
+      or (moves == 0 and waiting == [place] and identical(board, old board))
     invariant every each in waiting { not installed.checks.has(each) }
     invariant board.checks.has(place) or waiting.has(place)
     invariant every had, _ in old board.checks { board.checks.has(had) or waiting.has(had) }
@@ -106,8 +168,22 @@ fn choose(place: Place, neighbors: [Neighbor], pool: [Check], start: Int) -> Che
     pool.has(check) and every each in neighbors { not clash(check, each.check) }
   }
 
+  claim if result is none {
+    every check in pool {
+      any each in neighbors { clash(check, each.check) }
+    }
+  }
+
   var best: Check? = none, least = Int.max_value()
   for step in 0..pool.size {
+    invariant if best is none {
+      least == Int.max_value() and every at in 0..pool.size {
+        if start <= at < start + step or at + pool.size < start + step {
+          any each in neighbors { clash(pool[at], each.check) }
+        }
+      }
+    }
+
     candidate = pool[(start + step) % pool.size]
     if neighbors.any(each => candidate.clashes_with(each.check)) { continue }
     resemblances = neighbors.count(each => resembles(place, candidate, each))

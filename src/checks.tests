@@ -70,3 +70,10 @@ test "new labels make room for each other among crowded installed ones" {
     expect not board.neighbors(place).any(neighbor => check.clashes_with(neighbor.check))
   }
 }
+
+test "a place whose installed neighbors leave it no number is refused, and they aren't moved" {
+  var installed = Board.new(Nearby {})
+  for place, check in numbers(warehouse(1, 1, 27), Rules {}) { installed.put(place, check) }
+  expect fill(installed, warehouse(1, 1, 28), Rules {}) fails NoNumberLeft { place }
+    and place == Place { aisle: 0, depth: 0, side: :left, level: 27 }
+}

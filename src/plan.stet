@@ -28,8 +28,22 @@ spec fn Refusal.is_deserved(self, layout: Layout) -> Bool {
       is_directory(places, layout)
         and every problem in problems { problem.is_true(layout.installed, places, layout.checks) }
     }
-    :no_number_left(_) => true
+
+    // The search isn't exhaustive, so this says only that the place is crowded.
+    :no_number_left(place) => layout.racks.is_real(place)
+      and not has_label(place, layout)
+      and any crowd: List<Place> {
+        checks.is_crowd(crowd, place, layout.checks.nearby, spoken.pool_size(layout.checks.length))
+          and every other in crowd {
+            layout.racks.is_real(other)
+              and (has_label(other, layout) or layout.racks.comes_before(other, place, layout.walk))
+          }
+      }
   }
+}
+
+spec fn has_label(place: Place, layout: Layout) -> Bool {
+  any label in layout.installed { label.code == layout.naming.spelling(place) }
 }
 
 // Whether the map has each real place under its code, and nothing else.
