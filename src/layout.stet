@@ -2,7 +2,7 @@
 import ./board { Distance, Nearby }
 import ./checks
 import ./installed
-import ./naming { Bay, Mistake, Naming, Numbering }
+import ./naming { Bay, Mistake, Name, Naming, Numbering }
 import ./racks { Block, Place, Racks, Side, Span, Walk }
 import ./rolls
 import ./spoken { Check }
@@ -200,7 +200,7 @@ fn read_distance(word: Str) -> Distance {
   Distance.of(read_number(word)) else fail expected("a distance of at least 1")
 }
 
-fn read_names(words: [Text]) -> List<Text> {
+fn read_names(words: [Text]) -> List<Name> {
   names = words.flat_map(word => naming.expand_names(word))
   var seen = Set<Text>()
   for name in names {

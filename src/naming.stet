@@ -36,13 +36,15 @@ pub fn Numbering.depths(self, side: Side, first: Bay, last: Bay) -> Span {
   }
 }
 
-pub type Piece = literal(Text) | aisle | side | bay(width: Int) | level
+pub type Name = Text where is_name(it)
+pub type Literal = Text where is_code_text(it)
+pub type Piece = literal(Literal) | aisle | side | bay(width: Int) | level
 
 pub data Naming {
-  aisles: List<Text>,  // In the order that they stand in.
-  levels: List<Text>,  // From the floor up.
-  left: Text = "L",
-  right: Text = "R",
+  aisles: List<Name>,  // In the order that they stand in.
+  levels: List<Name>,  // From the floor up.
+  left: Name = "L",
+  right: Name = "R",
   numbering: Numbering = :odd_left,
   pattern: List<Piece>,
 }
@@ -67,10 +69,12 @@ spec fn Naming.piece_spelling(self, piece: Piece, place: Place) -> [u8] {
 
 pub fn Naming.code(self, place: Place) -> Text {
   claim result == @spelling(place)
+  claim is_code_text(result)
 
   var code = ""
   for at, piece in @pattern {
     invariant code == @pattern[..at].flat_map(done => @piece_spelling(done, place))
+    invariant is_code_text(code)
 
     match piece {
       :literal(text) => code.add(text)
@@ -99,7 +103,7 @@ pub fn is_name(word: Str) -> Bool {
 }
 
 // Expands one name, or a range such as 01-12, A-F or P1-P20, which may count down.
-pub fn expand_names(word: Str) -> List<Text> {
+pub fn expand_names(word: Str) -> List<Name> {
   (first, rest) = word.cut('-')
   last = rest else first
   if not is_name(first) or not is_name(last) {
@@ -112,7 +116,7 @@ pub fn expand_names(word: Str) -> List<Text> {
 }
 
 // Keeps the leading zeros of the lower end, as in 08, 09, 10.
-fn count_numbers(first: Str, last: Str) -> List<Text>? {
+fn count_numbers(first: Str, last: Str) -> List<Name>? {
   (prefix, from_digits) = split_number(first)
   (last_prefix, to_digits) = split_number(last)
   from = try from_digits.to_int()
@@ -132,7 +136,7 @@ fn split_number(name: Str) -> (Str, Str) {
 }
 
 // Only the last letter changes, as in AA-AD.
-fn count_letters(first: Str, last: Str) -> List<Text>? {
+fn count_letters(first: Str, last: Str) -> List<Name>? {
   prefix = first[..first.size - 1]
   if last[..last.size - 1] != prefix { return none }
   (from, to) = (first[first.size - 1], last[last.size - 1])
@@ -147,15 +151,19 @@ fn count(from: Int, to: Int) -> List<Int> {
   numbers
 }
 
-// A printer reads some other characters as commands, such as ^, ~ and >.
-const punctuation = ascii_set(" -_./:+")
+// Labels escape nothing, so zpl.stet has to prove that a printer takes none of these for a command.
+pub fn is_code_text(text: Str) -> Bool {
+  text.bytes.all(byte => {
+    byte.is_letter() or byte.is_digit() or byte is ' ' | '-' | '_' | '.' | '/' | ':' | '+'
+  })
+}
 
 // Reads a pattern such as ACME-{aisle}-{bay:2}-{level}.
 pub fn parse_pattern(text: Str) -> List<Piece> {
   var pieces = List<Piece>(), rest = text
   loop {
     (literal, after) = rest.cut('{')
-    if not literal.bytes.all(byte => byte.is_letter() or byte.is_digit() or punctuation.has(byte)) {
+    if not is_code_text(literal) {
       fail Mistake { message: "a code can only have A-Z, a-z, 0-9, spaces and - _ . / : +" }
     }
 

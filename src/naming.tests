@@ -37,3 +37,26 @@ test "a pattern with an unknown field or a printer's command is refused" {
   pattern = each(`{row}`, `{aisle`, `{aisle}}`, `{bay:0}`, `{level:2}`, `^XZ{bay}`, `>{bay}`, `é`)
   expect parse_pattern(pattern) fails Mistake { .. }
 }
+
+test "a name has just letters and digits, and a pattern may add some punctuation" {
+  var in_names = "", in_patterns = ""
+  for number in 0..256 {
+    text = "{Char(u8(number))}"
+    if (expand_names(text) catch _ { [] }) == [text] { in_names.add(text) }
+    if (parse_pattern(text) catch _ { [] }).size == 1 { in_patterns.add(text) }
+  }
+
+  (upper, lower) = ("ABCDEFGHIJKLMNOPQRSTUVWXYZ", "abcdefghijklmnopqrstuvwxyz")
+  expect in_names == "0123456789{upper}{lower}"
+  expect in_patterns == " +-./0123456789:{upper}_{lower}"
+}
+
+test "a range is refused, or has names and runs from its first end to its last" {
+  ends = ["0", "1", "9", "00", "09", "10", "A", "Z", "a", "z", "A0", "A9", "A10", "1A", "1Z", "AZ"]
+  for first in ends {
+    for last in ends {
+      all = expand_names("{first}-{last}") catch _ { continue }
+      expect all.first() == first and all.last() == last and Set.of(all).size == all.size
+    }
+  }
+}

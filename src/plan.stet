@@ -3,7 +3,7 @@ import ./board { are_nearby }
 import ./checks
 import ./installed
 import ./layout { Layout }
-import ./naming { Naming }
+import ./naming { Naming, is_code_text }
 import ./racks { Place }
 import ./spoken { Check, clash }
 
@@ -76,9 +76,11 @@ pub fn make(layout: Layout) -> List<Location> {
   // They're in walking order.
   claim if succeeds { is_in_walking_order(result, layout) }
 
-  // Each has the code that the pattern gives its own place.
+  // Each has the code that the pattern gives its own place, with only the characters allowed.
   claim if succeeds {
-    every each in result { each.code == layout.naming.spelling(each.place) }
+    every each in result {
+      each.code == layout.naming.spelling(each.place) and is_code_text(each.code)
+    }
   }
 
   // No two have the same code, even if case is ignored.
@@ -164,7 +166,7 @@ spec fn are_same_code(a: [u8], b: [u8]) -> Bool {
 fn unique_codes(places: [Place], naming: Naming) -> List<Text> {
   claim if succeeds { result.size == places.size }
   claim if succeeds {
-    every at, code in result { code == naming.spelling(places[at]) }
+    every at, code in result { code == naming.spelling(places[at]) and is_code_text(code) }
   }
 
   claim if succeeds {
@@ -189,7 +191,7 @@ fn unique_codes(places: [Place], naming: Naming) -> List<Text> {
       places[..at].has(owner) and are_same_code(naming.spelling(owner), key)
     }
 
-    invariant every i, code in codes { code == naming.spelling(places[i]) }
+    invariant every i, code in codes { code == naming.spelling(places[i]) and is_code_text(code) }
     invariant every i in 0..at {
       every j in 0..i { not are_same_code(codes[i], codes[j]) }
     }

@@ -22,6 +22,8 @@ pub data CodeTooLong { code: Text }
 
 // `number` counts the rolls from 1.
 pub fn roll_file(roll: Roll, number: Int, layout: Layout) -> Text {
+  proved require every location in roll.labels { is_plain_data(location.code) }
+
   var labels = List<Text>()
   for at, location in roll.labels {
     labels.push(label(location, "roll {number}, label {at + 1} of {roll.labels.size}", layout))
@@ -32,6 +34,8 @@ pub fn roll_file(roll: Roll, number: Int, layout: Layout) -> Text {
 }
 
 fn label(location: Location, footer: Str, layout: Layout) -> Text {
+  proved require is_plain_data(location.code), is_plain_data(footer)
+
   if location.code.size > max_code_size { fail CodeTooLong { code: location.code } }
   var pen = Pen { dpi: layout.printer.dpi }
   pen.line("^XA^PW{pen.dots(label_width)}^LL{pen.dots(label_height)}^LH0,0")
@@ -55,7 +59,13 @@ fn label(location: Location, footer: Str, layout: Layout) -> Text {
   pen.out
 }
 
-// Nothing is escaped, since no code or name can have a character that ZPL treats specially.
+// Whether the printer takes these bytes as they are. ^ and ~ begin a command, > begins one in a
+// barcode and \ in a block of text, and what isn't printable ASCII depends on its settings.
+pub spec fn is_plain_data(text: [u8]) -> Bool {
+  every byte in text { byte is ' '..='}' and byte is not '^' | '>' | '\\' }
+}
+
+// Nothing is escaped, so whatever is printed has to be proved to need no escapes.
 type Pen { dpi: Dpi, out: Text = "" }
 
 fn Pen.dots(self, measure: Int) -> Int { measure * @dpi / 203 }
@@ -69,6 +79,8 @@ fn Pen.field(edit self, x: Int, y: Int, commands: Str) {
 // Centers one line, and narrows its letters if they wouldn't fit. No character of font 0 is wider
 // than its nominal width, and its digits are about half of that.
 fn Pen.text(edit self, words: Str, x: Int, y: Int, width: Int, height: Int) {
+  proved require is_plain_data(words)
+
   tenths = words.bytes.sum(byte => if byte.is_digit() or byte == ' ' { 6 } else { 10 })
   letter_width = min(height, width * 10 / tenths)
   @field(x, y, "^A0N,{@dots(height)},{@dots(letter_width)}^FB{@dots(width)},1,0,C^FD{words}")
@@ -76,6 +88,8 @@ fn Pen.text(edit self, words: Str, x: Int, y: Int, width: Int, height: Int) {
 
 // Code 128, with the widest bars that leave a quiet zone of ten modules at each end.
 fn Pen.barcode(edit self, code: Str, y: Int, height: Int) {
+  proved require is_plain_data(code)
+
   modules = 11 * code.size + 35
   bar = min(@dots(label_width) / (modules + 20), @dots(5))
   x = (@dots(label_width) - modules * bar) / 2
