@@ -36,6 +36,26 @@ test "the rules for check numbers can be chosen" {
     == checks.Rules { length: 3, nearby: Nearby { bays: 4, levels: 1 }, seed: 77 }
 }
 
+test "what a layout leaves out has the default that README.md gives" {
+  defaults = """
+    numbering odd-left
+    sides L R
+    walk snake
+    digits 2
+    nearby bays 2 levels 2
+    seed 1
+    reach B
+    roll 1000
+    dpi 203
+    feed direct
+    """
+  expect parse("{start}rack bay 1") == parse("{start}rack bay 1\n{defaults}")
+}
+
+test "a comment needs no space after its mark" {
+  expect codes("#rack bay 2\nrack aisle 01 bay 1 #level A") == "01L1A 01L1B 01L1C"
+}
+
 test "comments, blank lines, CR LF and a byte-order mark are ignored" {
   text = "\u{feff}# Acme\r\n\r\n  aisles 1 # one\r\nlevels\tA\r\npattern \{bay}\r\nrack bay 1"
   expect parse(text).naming.aisles == ["1"]

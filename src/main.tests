@@ -52,10 +52,49 @@ test "installed labels can come from several files" with scenarios {
   })
 }
 
+test "the layout's installed labels count beside a file's" with scenarios {
+  with_tool(() => {
+    write_file("layout", "{small}\ninstalled W-01-01-A 12\ninstalled W-02-01-A 34")
+    write_file("old", "location,check,note\nW-01-02-A, 56 ,\n")
+    listing = run_command("list layout --installed old").stdout
+    expect listing.lines().filter(line => line.ends_with("installed")) == [
+      "1         W-01-01-A  12     01     left   1    A      installed",
+      "3         W-01-02-A  56     01     right  2    A      installed",
+      "6         W-02-01-A  34     02     left   1    A      installed",
+    ]
+
+    write_file("old", "location,check\nW-01-02-A,21\nW-02-01-A,35\n")
+    expect run_command("list layout --installed old") == CommandResult {
+      exit_code: 1,
+      stderr: """
+        racklabels: installed label W-01-02-A (21) is too near W-01-01-A (12): undeclare one to get it a new label
+        racklabels: installed label W-02-01-A (35) is also declared with 34
+
+        """,
+    }
+  })
+}
+
+// If such a row were skipped, a label that's on the racks could be given another number.
+test "an installed label whose code is blank, or is in another case, is refused" with scenarios {
+  code = each("", "w-01-02-a")
+  with_tool(() => {
+    write_file("old", "location,check\n{code},12\n")
+    expect run_command("list layout --installed old")
+      == refusal(1, "installed label {code} (12) isn't a location in this layout")
+  })
+}
+
 test "a file of installed labels that can't be understood is refused" with scenarios {
   (text, message) = each(
     ("", "the first line has to name the columns 'location' and 'check'"),
     ("W-01-02-A,12\n", "the first line has to name the columns 'location' and 'check'"),
+    (
+      "location,number\nW-01-02-A,12\n",
+      "the first line has to name the columns 'location' and 'check'",
+    ),
+    ("code,check\nW-01-02-A,12\n", "the first line has to name the columns 'location' and 'check'"),
+    ("location,check\nW-01-02-A,\n", "line 2: '' isn't a check number of 2 or 3 digits"),
     ("location,check\nW-01-02-A,7\n", "line 2: '7' isn't a check number of 2 or 3 digits"),
     (
       "location,check\nW-01-02-A\n",
@@ -151,13 +190,15 @@ test "two runs into one folder never mix their files" with scenarios {
   })
 }
 
-test "a mistake exits with 1, and a file that can't be read with 2" with scenarios {
+test "a mistake exits with 1, and a wrong command or a file that can't be read with 2"
+    with scenarios {
   with_tool(() => {
     write_file("bad", "{small}\nmissing bay 9")
     expect run_command("list bad") == refusal(1, "bad:8: there's no rack there")
     write_file("empty", "")
     expect run_command("list empty") == refusal(1, "empty: there's no 'aisles' line")
     expect run_command("list absent") == refusal(2, "absent: no such file or folder")
+    expect run_command("write layout").exit_code == 2
     expect run_command("--help").stdout.contains("usage")
   })
 }

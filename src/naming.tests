@@ -29,6 +29,7 @@ fn code(pattern: Str, numbering: Numbering) -> Text {
 
 test "a pattern makes a code" {
   expect code(`ACME-{aisle}-{bay:3}-{level}`, :odd_left) == "ACME-02-012-C"
+  expect code(`{bay:1}+{bay:9}`, :odd_left) == "12+000000012"
   expect code(`{aisle}{bay}{level}`, :odd_right) == "0211C"
   expect code(`{level} {aisle}{side}.{bay:2}/X`, :per_side) == "C 02R.06/X"
 }

@@ -20,3 +20,11 @@ cmp before acme/import.csv
 { cat "$layout"; echo 'rack aisle 04 side left bays 13-15 levels A-C'; } > longer
 "$PROGRAM" write longer --installed acme/import.csv --out extension > summary
 echo '307 locations: 6 new labels on 1 roll, and 301 already installed' | diff - summary
+
+# A listing that can't be written is reported.
+if [ -w /dev/full ]; then
+  code=0
+  "$PROGRAM" list "$layout" > /dev/full 2> errors || code=$?
+  test "$code" = 3
+  grep -q 'the output is incomplete' errors
+fi
