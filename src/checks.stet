@@ -38,6 +38,8 @@ pub fn fill(installed: Board, places: [Place], rules: Rules) -> Board {
   pool = spoken.pool(rules.length)
   var board = copy installed, rng = random.new(rules.seed)
   for at, place in places {
+    // The board has the installed labels as they were, and a number for each place so far, and no
+    // more.
     invariant board.nearby == installed.nearby and keeps(board, installed)
     invariant adds_only(board, installed, pool)
     invariant every each, _ in board.checks { installed.checks.has(each) or places[..at].has(each) }

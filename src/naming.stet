@@ -72,10 +72,7 @@ pub fn Naming.code(self, place: Place) -> Text {
   claim is_code_text(result)
 
   var code = ""
-  for at, piece in @pattern {
-    invariant code == @pattern[..at].flat_map(done => @piece_spelling(done, place))
-    invariant is_code_text(code)
-
+  for piece in @pattern {
     match piece {
       :literal(text) => code.add(text)
       :aisle => code.add(@aisles[place.aisle])

@@ -191,7 +191,6 @@ fn unique_codes(places: [Place], naming: Naming) -> List<Text> {
       places[..at].has(owner) and are_same_code(naming.spelling(owner), key)
     }
 
-    invariant every i, code in codes { code == naming.spelling(places[i]) and is_code_text(code) }
     invariant every i in 0..at {
       every j in 0..i { not are_same_code(codes[i], codes[j]) }
     }

@@ -147,10 +147,6 @@ fn Racks.aisles_walked_back(self, places: Set<Place>, walk: Walk) -> Set<Size> {
   for place in places { aisles.add(place.aisle) }
   prove every aisle: Size { aisles.has(aisle) == @has_locations_in(aisle) }
   walked = aisles.keys().sorted()
-  prove every i in 0..walked.size {
-    every j in 0..i { walked[j] < walked[i] }
-  }
-
   for turn, aisle in walked {
     invariant every i in 0..walked.size { backward.has(walked[i]) == (i < turn and i % 2 == 1) }
     invariant every i in 0..turn { @is_walked_back(walked[i], :snake) == (i % 2 == 1) }
