@@ -11,6 +11,8 @@
   inch labels, and the import file is CSV.
 - **Can one level of a bay hold several locations?** The spec has only aisles, bays and levels, so
   it holds one. Describe each pallet position as a bay of its own.
+- **How large can a layout be?** The spec gives no limit, so there's none, and a slip such as
+  `rack bays 1-2000000000` runs out of memory instead of being refused.
 
 ## Rules that must always hold
 1. Every real location gets exactly one label, and a missing space or a tunnel gets none.
@@ -19,6 +21,9 @@
 4. A label that's already installed keeps its number.
 5. Labels come off the rolls in the order that they're stuck on, and a high shelf's has an arrow.
 6. The import file says just what the labels say.
+7. A location's code is the client's pattern, filled in with that location's own names.
+8. A layout is refused only for a reason that's true.
+9. Nothing that's printed on a label can be taken by the printer for a command.
 
 ## Other rules that a user would notice
 - A bay is walked left side first, each side from the floor up. The snake doesn't turn for an aisle
@@ -26,11 +31,13 @@
 - The same layout and installed labels always give the same numbers.
 - A new check number never begins with 0. An installed one may, and 07 counts as 70 reversed.
 - Installed numbers have to have as many digits as the layout's `digits` says.
-- An installed code that isn't a location of the layout is refused. One that's declared twice with
-  the same number is accepted.
+- An installed code that isn't a location's, letter for letter and in the same case, is refused. One
+  that's declared twice with the same number is accepted.
 - Codes that differ only in case count as the same, and so do two such names on one line.
 - A name has letters and digits only. A pattern may add spaces and `- _ . / : +`.
 - `write` refuses a code of over 31 characters, whose barcode wouldn't fit on the label.
 - A `missing` or `tunnel` line that touches no rack is refused as a likely slip, and so is a layout
   that has no locations left.
+- A tunnel that touches a rack counts in all of its bays, so a rack that begins above it gets arrows
+  too. A tunnel that only passes under such a rack touches none: describe that rack from the floor up.
 - `write` never replaces a folder that has anything in it.

@@ -74,20 +74,42 @@ location no digit in the same position as the one right above, below, beside or 
 ## What's proved, and what's only tested
 
 These are proved of the list that every output is written from, for any layout that's accepted:
-- Every place in a rack that isn't missing or in a tunnel is listed once, and nothing else is.
-- No two locations have the same code.
-- Nearby locations never share a check number, or have its digits reversed.
+- Every place that a `rack` line describes, and no `missing` or `tunnel` line does, is listed once,
+  and nothing else is.
+- The list is in walking order, which never goes back to an aisle or a bay that it has left.
+- Each location's code is the pattern filled in with its own aisle, side, bay and level. No two have
+  the same code, even if case is ignored.
+- Nearby locations never share a check number, or have its digits reversed. Every number has the
+  layout's count of digits, and no new one begins with 0.
 - Each label that's declared as installed keeps its number, and no other is taken as installed.
-- End to end, the rolls have each new label once, in the list's order, and no installed one. No roll
-  is empty, over its size or spread over two aisles.
-- Every shelf that's out of reach or over a tunnel counts as high.
+- End to end, the rolls have each new label once, in walking order, and no installed one. No roll is
+  empty, over its size or spread over two aisles.
+- Every shelf that's out of reach or over a tunnel counts as high, even in a rack that begins above
+  the tunnel. A shelf that's in reach, in a bay with no tunnel, doesn't.
+- No text or barcode on a label has a character that ZPL would take for a command.
+
+It's also proved that once a layout has been read, the list is refused only for a true reason:
+- There really are no locations, or the two places that it names really have the same code.
+- Each installed label that it names really is no location's, has the wrong count of digits, is
+  declared with two numbers, or clashes with a nearby installed one.
+- It gives up on a location's number only if at least 45 nearby ones are installed or come earlier in
+  the walk, or 450 with three digits. That doesn't mean that no numbering exists. The search isn't
+  exhaustive, and with two digits it may miss one when racks have over 20 levels or `nearby` is wide.
+  It then says so, and writes nothing.
+
+The proofs begin after the text is read, and end before the files' text is put together. They're
+about runs that finish, so they don't rule out a crash, or a layout that's too large for memory. That
+each name, and the text in a pattern, has only the characters allowed is checked as it's read, on
+every run, and the proof about ZPL relies on that.
 
 These are only tested, mostly against a plain model on generated layouts:
-- Reading the layout and the installed labels, spelling a code by its pattern, and the walking order.
-- The text of the files: that labels and import file agree, and that high shelves get their arrows.
-  The ZPL hasn't been tried on a real printer, so print and scan one label first.
-- That numbers are found. The search isn't exhaustive, and may give up on two digits when racks have
-  over 20 levels or `nearby` is wide. It then says so, and writes nothing.
+- Reading the layout and the installed labels: which aisles, bays and levels a line's words name, the
+  pattern, the settings, and which mistakes are refused.
+- The text of the files: that labels and import file agree with the list, that high shelves get their
+  arrows, and that a rewound roll is printed backward.
+- That a label's parts fit on the stock at 203 and 300 dpi, and that a code that's too long is
+  refused. The ZPL hasn't been tried on a real printer, so print and scan one label first.
+- That numbers are found where it's more crowded than the proof covers.
 - Keeping sound-alikes and shared digits apart.
 - That a crash, a failing disk or a second run never leaves half a folder.
 
