@@ -44,6 +44,11 @@ test "a tunnel counts under a rack that begins above it" {
     .ends_with("13B^ 13C^ 13D^ 14B^ 14C^ 14D^ 15B^ 15C^ 15D^ 16B^ 16C^ 16D^")
 }
 
+test "a tunnel needn't touch the rack that it passes under" {
+  expect stuck_on("rack aisle 1 bays 1-2 levels B-C\ntunnel bay 1 level A\nreach D")
+    == "11B^ 11C^ 12B 12C"
+}
+
 test "a tunnel that runs far past the racks costs no more than one that ends with them" {
   expect stuck_on("rack aisle 1 bay 1\ntunnel bays 1-2000000000 level A") == "11B^ 11C^ 11D^"
 }
