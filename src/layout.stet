@@ -313,6 +313,13 @@ fn Layout.gap(self, area: Area) -> List<Block> {
 }
 
 fn Layout.add_tunnel(edit self, area: Area) {
+  // One that gives its bays and begins at the floor is refused just if those bays have no rack.
+  claim if area.bays is not none and area.levels is some(levels) and levels.has(0) {
+    succeeds == any place: Place {
+      (old self).is_marked(:rack, place) and area.holds(Place { ..place, level: 0 }, @naming)
+    }
+  }
+
   if area.bays is none or area.levels?.start != 0 {
     fail expected("a tunnel's bays, and its levels from the floor up")
   }

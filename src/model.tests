@@ -108,7 +108,12 @@ fn Warehouse.all_spots(self) -> List<Spot> {
   spots
 }
 
-// The program refuses a rack whose bay is on the other side, and a gap where there's no rack. Those
+// Whether the gap changes anything for a spot in a rack: it takes the spot out, or passes under it.
+fn Gap.affects(self, spot: Spot) -> Bool {
+  @area().has(if self is :tunnel(_, _) { Spot { ..spot, level: 1 } } else { spot })
+}
+
+// The program refuses a rack whose bay is on the other side, and a gap that affects no rack. Those
 // have their own tests.
 pub fn Warehouse.without_slips(self) -> Warehouse {
   spots = @all_spots()
@@ -123,7 +128,7 @@ pub fn Warehouse.without_slips(self) -> Warehouse {
     :tunnel(area, top) => Gap.tunnel(area.within_aisles(@aisles), top)
   })
 
-  Warehouse { ..self, racks, gaps: gaps.filter(gap => built.any(spot => gap.area().has(spot))) }
+  Warehouse { ..self, racks, gaps: gaps.filter(gap => built.any(spot => gap.affects(spot))) }
 }
 
 pub fn Warehouse.layout(self) -> Text {
