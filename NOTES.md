@@ -36,8 +36,6 @@
 - Codes that differ only in case count as the same, and so do two such names on one line.
 - A name has letters and digits only. A pattern may add spaces and `- _ . / : +`.
 - `write` refuses a code of over 31 characters, whose barcode wouldn't fit on the label.
-- A `missing` or `tunnel` line that touches no rack is refused as a likely slip, and so is a layout
-  that has no locations left.
-- A tunnel that touches a rack counts in all of its bays, so a rack that begins above it gets arrows
-  too. A tunnel that only passes under such a rack touches none: describe that rack from the floor up.
+- A `missing` line that touches no rack is refused as a likely slip. So is a tunnel with no rack in
+  or over it, and a layout that has no locations left.
 - `write` never replaces a folder that has anything in it.

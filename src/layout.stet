@@ -179,7 +179,7 @@ fn Layout.apply(edit self, keyword: Keyword, words: [Text]) {
       else => fail expected("direct or rewound")
     }
     :rack => @add_rack(read_area(words, @naming))
-    :missing => @racks.missing.append(@gap(read_area(words, @naming)))
+    :missing => @add_missing(read_area(words, @naming))
     :tunnel => @add_tunnel(read_area(words, @naming))
     :installed => {
       (code, some(digits)) = value.cut_last(' ') else fail expected("a code and its check number")
@@ -304,12 +304,18 @@ fn Layout.add_rack(edit self, area: Area) {
   @racks.built.append(blocks)
 }
 
-// Returns the blocks of an area that's taken out of the racks. If it touches none, the manager
-// meant some other place, which would get labels that it shouldn't have.
-fn Layout.gap(self, area: Area) -> List<Block> {
-  gap = area.blocks(@naming)
-  if @racks.built_parts(gap).is_empty() { fail Mistake { message: "there's no rack there" } }
-  gap
+// If a gap affects no rack, the manager meant some other place, which would get the wrong labels.
+fn Layout.check_for_rack(self, area: Area) {
+  claim succeeds == any place: Place { @is_marked(:rack, place) and area.holds(place, @naming) }
+
+  if @racks.built_parts(area.blocks(@naming)).is_empty() {
+    fail Mistake { message: "there's no rack there" }
+  }
+}
+
+fn Layout.add_missing(edit self, area: Area) {
+  @check_for_rack(area)
+  @racks.missing.append(area.blocks(@naming))
 }
 
 fn Layout.add_tunnel(edit self, area: Area) {
@@ -324,5 +330,6 @@ fn Layout.add_tunnel(edit self, area: Area) {
     fail expected("a tunnel's bays, and its levels from the floor up")
   }
 
-  @racks.tunnels.append(@gap(area))
+  @check_for_rack(Area { ..area, levels: Span { start: 0, end: Size.largest() } })
+  @racks.tunnels.append(area.blocks(@naming))
 }

@@ -91,10 +91,15 @@ test "a mistake is refused with its line" {
       "expected aisle, side, bay and level once each at most, but found 'bay'",
     ),
     ("missing bay 5", "there's no rack there"),
+    ("tunnel bay 5 level A", "there's no rack there"),
     ("tunnel bay 1", "expected a tunnel's bays, and its levels from the floor up"),
     ("tunnel bay 1 level B", "expected a tunnel's bays, and its levels from the floor up"),
   )
   expect refusal("{start}rack bays 1-4\n{line}") == "5: {message}"
+}
+
+test "a missing space that's only under a rack is refused" {
+  expect refusal("{start}rack bay 1 level C\nmissing bay 1 level A") == "5: there's no rack there"
 }
 
 test "an unknown keyword, or a line that's left out, is refused" {

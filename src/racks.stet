@@ -31,7 +31,13 @@ pub fn Block.covers(self, place: Place) -> Bool {
     and @levels.has(place.level)
 }
 
+// The place at the front and bottom of the block's first aisle, which it covers unless it's empty.
+pub spec fn Block.corner(self) -> Place {
+  Place { aisle: @aisles.start, depth: @depths.start, side: @side, level: @levels.start }
+}
+
 fn Block.overlap(self, other: Block) -> Block? {
+  claim if result is some(common) { common.covers(common.corner()) }
   claim every place: Place {
     (result is some(common) and common.covers(place)) == (@covers(place) and other.covers(place))
   }
@@ -87,6 +93,7 @@ fn places_in(blocks: [Block]) -> Set<Place> {
 
 // Returns the parts of these blocks that are inside a rack.
 pub fn Racks.built_parts(self, blocks: [Block]) -> List<Block> {
+  claim every part in result { part.covers(part.corner()) }
   claim every place: Place {
     result.any(part => part.covers(place))
       == (blocks.any(block => block.covers(place)) and @built.any(rack => rack.covers(place)))
