@@ -1,5 +1,6 @@
 import ./board { Nearby }
 import ./checks
+import ./racks { Place }
 
 const start = "aisles 01-03\nlevels A-C\npattern \{aisle}\{side}\{bay}\{level}\n"
 
@@ -50,6 +51,12 @@ test "what a layout leaves out has the default that README.md gives" {
     feed direct
     """
   expect parse("{start}rack bay 1") == parse("{start}rack bay 1\n{defaults}")
+}
+
+test "a pattern keeps a run of spaces, and so does an installed label's code" {
+  read = parse("aisles 1\nlevels A\nrack bay 1\npattern W  \{bay}\ninstalled W  1 47")
+  expect read.naming.code(Place { aisle: 0, depth: 0, side: :left, level: 0 }) == "W  1"
+  expect read.installed[0].code == "W  1"
 }
 
 test "a comment needs no space after its mark" {
