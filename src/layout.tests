@@ -59,6 +59,32 @@ test "a pattern keeps a run of spaces, and so does an installed label's code" {
   expect read.installed[0].code == "W  1"
 }
 
+// What a manager may type in a pattern, and what the first location's code then has.
+table Typed | text: Str | filled: Str {
+  letter    | "W"       | "W"
+  dash      | "-"       | "-"
+  space     | " "       | " "
+  tab       | "\t"      | "\t"
+  aisle     | `{aisle}` | "01"
+  bay       | `{bay:3}` | "001"
+  level     | `{level}` | "A"
+}
+
+test "a code is its pattern as it was typed, however the line is spaced" (typed: List<Typed>) {
+  (gap, end) = (each(" ", " \t "), each("", "  ", "\t# a  comment"))
+  pattern = "X{typed.map(each => each.text).join("")}X"
+  code = "X{typed.map(each => each.filled).join("")}X"
+  text = "{gap}pattern{gap}{pattern}{end}\ninstalled{gap}{code}{gap}47{end}\n"
+    + "aisles 01\nlevels A\nrack bay 1"
+  if typed.has(:tab) {
+    expect refusal(text) == "1: a code can only have A-Z, a-z, 0-9, spaces and - _ . / : +"
+  } else {
+    read = parse(text)
+    expect read.naming.code(Place { aisle: 0, depth: 0, side: :left, level: 0 }) == code
+    expect read.installed.map(label => (label.code, label.check.spelled())) == [(code, "47")]
+  }
+}
+
 test "a comment needs no space after its mark" {
   expect codes("#rack bay 2\nrack aisle 01 bay 1 #level A") == "01L1A 01L1B 01L1C"
 }
