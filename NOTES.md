@@ -34,7 +34,8 @@
 - An installed code that isn't a location's, letter for letter and in the same case, is refused. One
   that's declared twice with the same number is accepted.
 - Codes that differ only in case count as the same, and so do two such names on one line.
-- A name has letters and digits only. A pattern may add spaces and `- _ . / : +`.
+- A name has letters and digits only. A pattern may add `- _ . / : +`, and spaces, which are kept as
+  they're typed, except at its ends. A tab inside one is refused.
 - `write` refuses a code of over 31 characters, whose barcode wouldn't fit on the label.
 - A `missing` line that touches no rack is refused as a likely slip. So is a tunnel with no rack in
   or over it, and a layout that has no locations left.

@@ -49,7 +49,10 @@ table stage(keyword: Keyword) -> Int {
   else                => 0
 }
 
-type Line { number: Int, keyword: Keyword, words: List<Text> }
+// `value` is all that follows the keyword, as it was typed, since the spaces in a code matter.
+type Line { number: Int, keyword: Keyword, value: Text }
+
+fn Line.words(self) -> List<Text> { @value.words().map(word => "{word}") }
 
 pub fn parse(text: Str) -> Layout {
   // The racks, missing spaces and tunnels are just what their lines describe, in any order.
@@ -67,9 +70,7 @@ pub fn parse(text: Str) -> Layout {
   for at, line in staged {
     invariant has_areas_of(layout, staged[..at])
 
-    layout.apply(line.keyword, line.words) catch Mistake { message } {
-      fail LayoutError { line: line.number, message }
-    }
+    layout.apply(line) catch Mistake { message } { fail LayoutError { line: line.number, message } }
   }
 
   layout
@@ -79,7 +80,7 @@ spec fn has_areas_of(layout: Layout, lines: [Line]) -> Bool {
   every keyword: Keyword {
     every place: Place {
       layout.is_marked(keyword, place) == any line in lines {
-        line.keyword == keyword and describes(keyword, line.words, layout.naming, place)
+        line.keyword == keyword and line.describes(place, layout.naming)
       }
     }
   }
@@ -95,9 +96,9 @@ spec fn Layout.is_marked(self, keyword: Keyword, place: Place) -> Bool {
   }
 }
 
-spec fn describes(keyword: Keyword, words: [Text], names: Naming, place: Place) -> Bool {
-  keyword is :rack | :missing | :tunnel
-    and read_area(words, names) returns area
+spec fn Line.describes(self, place: Place, names: Naming) -> Bool {
+  @keyword is :rack | :missing | :tunnel
+    and read_area(@words(), names) returns area
     and area.holds(place, names)
 }
 
@@ -105,16 +106,15 @@ fn read_lines(text: Str) -> List<Line> {
   var lines = List<Line>()
   for index, line in text.trim_prefix("\u{feff}").lines() {
     number = index + 1
-    var words: List<Text> = line.words().map(word => "{word}")
-    if words.find_where(word => word.starts_with("#")) is some(comment) { words.truncate(comment) }
-    if words.is_empty() { continue }
-    first = words.remove(0)
+    content = without_comment(line).trim()
+    first = content.words().first() else continue
+    value = content.trim_prefix(first).trim_start()
     keyword = Keyword.from_name(first) else {
       known = Keyword.all.map(each => each.name).join(", ")
       fail LayoutError { line: number, message: "'{first}' isn't one of: {known}" }
     }
 
-    if words.is_empty() {
+    if value.is_empty() {
       fail LayoutError { line: number, message: "'{first}' needs something after it" }
     }
 
@@ -123,26 +123,36 @@ fn read_lines(text: Str) -> List<Line> {
       fail LayoutError { line: number, message: "'{first}' is already on line {other.number}" }
     }
 
-    lines.push(Line { number, keyword, words })
+    lines.push(Line { number, keyword, value })
   }
 
   lines
 }
 
-fn Layout.apply(edit self, keyword: Keyword, words: [Text]) {
-  claim if stage(keyword) > 0 { @naming == old @naming }
+// A comment begins with a word that begins with #.
+fn without_comment(line: Str) -> Str {
+  for at, byte in line.bytes {
+    if byte == '#' and (at == 0 or line[at - 1].is_space()) { return line[..at] }
+  }
+
+  line
+}
+
+fn Layout.apply(edit self, line: Line) {
+  claim if stage(line.keyword) > 0 { @naming == old @naming }
   claim if succeeds {
     every kind: Keyword {
       every place: Place {
         @is_marked(kind, place)
           == ((old self).is_marked(kind, place)
-            or (kind == keyword and describes(keyword, words, @naming, place)))
+            or (kind == line.keyword and line.describes(place, @naming)))
       }
     }
   }
 
-  value = words.join(" ")
-  match keyword {
+  value = line.value
+  words = line.words()
+  match line.keyword {
     :aisles => @naming.aisles = read_names(words)
     :levels => @naming.levels = read_names(words)
     :sides => {
@@ -182,7 +192,9 @@ fn Layout.apply(edit self, keyword: Keyword, words: [Text]) {
     :missing => @add_missing(read_area(words, @naming))
     :tunnel => @add_tunnel(read_area(words, @naming))
     :installed => {
-      (code, some(digits)) = value.cut_last(' ') else fail expected("a code and its check number")
+      if words.size < 2 { fail expected("a code and its check number") }
+      digits = words[words.size - 1]
+      code = value.trim_suffix(digits).trim_end()
       check = Check.read(digits) else fail expected("2 or 3 digits, but found '{digits}'")
       @installed.push(installed.Label { code, check })
     }
