@@ -94,6 +94,10 @@ test "comments, blank lines, CR LF and a byte-order mark are ignored" {
   expect parse(text).naming.aisles == ["1"]
 }
 
+test "a comment ends at a lone CR" {
+  expect codes("rack aisle 01 bay 1 # a column\rmissing level A") == "01L1B 01L1C"
+}
+
 test "a mistake is refused with its line" {
   (line, message) = each(
     ("rack", "'rack' needs something after it"),
