@@ -98,6 +98,23 @@ test "a comment ends at a lone CR" {
   expect codes("rack aisle 01 bay 1 # a column\rmissing level A") == "01L1B 01L1C"
 }
 
+table Ending | text: Str {
+  lf         | "\n"
+  cr_lf      | "\r\n"
+  cr         | "\r"
+}
+
+test "each line counts once, whatever the lines before it end with" (ends: [(Ending, Bool); 6]) {
+  lines = start.lines() + ["rack aisle 01 bay 1", "missing level A", "installed 01L1B 47"]
+  var text = ""
+  for at, (ending, has_comment) in ends {
+    text.add("{lines[at]}{if has_comment { " # why" } else { "" }}{ending.text}")
+  }
+
+  expect parse(text) == parse(lines.join("\n"))
+  expect refusal("{text}roll 0") == "7: expected at least 1 label"
+}
+
 test "a mistake is refused with its line" {
   (line, message) = each(
     ("rack", "'rack' needs something after it"),
