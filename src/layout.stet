@@ -104,7 +104,7 @@ spec fn Line.describes(self, place: Place, names: Naming) -> Bool {
 
 fn read_lines(text: Str) -> List<Line> {
   var lines = List<Line>()
-  for index, line in text.trim_prefix("\u{feff}").lines() {
+  for index, line in text.replace("\r\n", "\n").replace("\r", "\n").lines() {
     number = index + 1
     content = without_comment(line).trim()
     first = content.words().first() else continue
