@@ -26,6 +26,15 @@ test "a rack that's too tall for two digits is refused, with a way out" {
   expect outcome("{tall}\ndigits 3").ends_with("2-28")
 }
 
+test "with labels installed, the way out doesn't lead to another refusal" {
+  tall = "aisles 1\nlevels 1-28\nrack bays 1-2\ninstalled 1-1 47\n" + `pattern {bay}-{level}`
+  expect outcome("{tall}\ndigits 3") == "installed label 1-1 (47) needs 'digits 2' in the layout"
+  expect outcome(tall).ends_with(
+    "try undeclaring installed labels near it, 'digits 3' with none installed, "
+      + "a smaller 'nearby' or another 'seed'"
+  )
+}
+
 const street = "aisles 1\nlevels A-B\nrack bays 1-10\n" + `pattern {bay} {level}`
 
 test "installed labels keep their numbers, and the others keep clear of them" {
