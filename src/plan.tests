@@ -1,4 +1,5 @@
 import ./layout
+import ./racks { Place }
 
 fn outcome(text: Str) -> Text {
   read = layout.parse(text)
@@ -33,6 +34,23 @@ test "with labels installed, the way out doesn't lead to another refusal" {
     "try undeclaring installed labels near it, 'digits 3' with none installed, "
       + "a smaller 'nearby' or another 'seed'"
   )
+}
+
+test "a crowded place's advice has just the changes that its layout leaves open" {
+  (digits, bays, levels) = (each(2, 3), each(1, 2), each(1, 2))
+  has_label = each(false, true)
+  read = layout.parse(
+    "aisles 1\nlevels A\npattern X\nrack bay 1\ndigits {digits}\nnearby bays {bays} levels {levels}"
+      + if has_label { "\ninstalled X {"4".repeat(digits)}" } else { "" }
+  )
+
+  place = Place { aisle: 0, depth: 0, side: :left, level: 0 }
+  advice = Refusal.no_number_left(place).explain(read.naming)
+  expect advice.contains("undeclaring") == has_label
+  expect advice.contains("'digits 3'") == (digits == 2)
+  expect advice.contains("with none installed") == (digits == 2 and has_label)
+  expect advice.contains("smaller 'nearby'") == (bays > 1 or levels > 1)
+  expect advice.ends_with("try another 'seed'") or advice.ends_with("or another 'seed'")
 }
 
 const street = "aisles 1\nlevels A-B\nrack bays 1-10\n" + `pattern {bay} {level}`
