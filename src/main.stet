@@ -63,7 +63,7 @@ fn read_layout(file: cli.File, installed_files: [cli.File]) -> Layout {
 }
 
 fn make_plan(warehouse: Layout) -> List<Location> {
-  plan.make(warehouse) catch refusal { fail Failure.refused(refusal.explain(warehouse.naming)) }
+  plan.make(warehouse) catch refusal { fail Failure.refused(refusal.explain(warehouse)) }
 }
 
 fn list(warehouse: Layout) {

@@ -217,7 +217,8 @@ fn by_code(codes: [Text], places: [Place]) -> Map<Text, Place> {
 }
 
 // Returns a line for each thing that's wrong.
-pub fn Refusal.explain(self, naming: Naming) -> Text {
+pub fn Refusal.explain(self, layout: Layout) -> Text {
+  naming = layout.naming
   match self {
     :no_locations => "the missing spaces and tunnels leave no locations"
     :same_code(code, first, second) => {
@@ -226,8 +227,22 @@ pub fn Refusal.explain(self, naming: Naming) -> Text {
     }
     :installed(problems) => problems.map(problem => problem.explain(naming)).join("\n")
     :no_number_left(place) => {
-      advice = "try 'digits 3', a smaller 'nearby' or another 'seed'"
+      advice = "try {ways_to_make_room(layout)}"
       "found no check number for {naming.code(place)} that's clear of its neighbors: {advice}"
     }
   }
+}
+
+// Lists the changes that could free a check number, and that this layout hasn't made already.
+fn ways_to_make_room(layout: Layout) -> Text {
+  has_labels = not layout.installed.is_empty()
+  nearby = layout.checks.nearby
+  var ways = List<Text>()
+  if has_labels { ways.push("undeclaring installed labels near it") }
+  if layout.checks.length == 2 {
+    ways.push(if has_labels { "'digits 3' with none installed" } else { "'digits 3'" })
+  }
+
+  if nearby.bays > 1 or nearby.levels > 1 { ways.push("a smaller 'nearby'") }
+  if ways.is_empty() { "another 'seed'" } else { "{ways.join(", ")} or another 'seed'" }
 }

@@ -3,7 +3,7 @@ import ./racks { Place }
 
 fn outcome(text: Str) -> Text {
   read = layout.parse(text)
-  locations = make(read) catch refusal { return refusal.explain(read.naming) }
+  locations = make(read) catch refusal { return refusal.explain(read) }
   locations.map(location => location.code).join(" ")
 }
 
@@ -45,7 +45,7 @@ test "a crowded place's advice has just the changes that its layout leaves open"
   )
 
   place = Place { aisle: 0, depth: 0, side: :left, level: 0 }
-  advice = Refusal.no_number_left(place).explain(read.naming)
+  advice = Refusal.no_number_left(place).explain(read)
   expect advice.contains("undeclaring") == has_label
   expect advice.contains("'digits 3'") == (digits == 2)
   expect advice.contains("with none installed") == (digits == 2 and has_label)
