@@ -21,10 +21,16 @@ cmp before acme/import.csv
 "$PROGRAM" write longer --installed acme/import.csv --out extension > summary
 echo '307 locations: 6 new labels on 1 roll, and 301 already installed' | diff - summary
 
-# A listing that can't be written is reported.
+# A listing or a summary that can't be written is reported.
 if [ -w /dev/full ]; then
   code=0
   "$PROGRAM" list "$layout" > /dev/full 2> errors || code=$?
   test "$code" = 3
   grep -q 'the output is incomplete' errors
+
+  code=0
+  "$PROGRAM" write "$layout" --out unreported > /dev/full 2> errors || code=$?
+  test "$code" = 3
+  grep -q 'unreported is complete, but its summary was lost' errors
+  cmp acme/import.csv unreported/import.csv
 fi
