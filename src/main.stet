@@ -115,7 +115,10 @@ fn write(warehouse: Layout, folder: cli.File) {
   total = locations.size.with_noun("location", "locations")
   printed = (locations.size - kept).with_noun("new label", "new labels")
   on_rolls = all_rolls.size.with_noun("roll", "rolls")
-  Console.print("{total}: {printed} on {on_rolls}, and {kept.with_commas()} already installed")
+  summary = "{total}: {printed} on {on_rolls}, and {kept.with_commas()} already installed\n"
+  io.with_stdout(print => print(summary)) catch e {
+    fail Failure.write_failed("{folder} is complete, but its summary was lost: {e.text()}")
+  }
 }
 
 fn report(exit_code: u8, message: Str) -> u8 {
