@@ -52,6 +52,19 @@ test "installed labels can come from several files" with scenarios {
   })
 }
 
+test "spaces around a column's name are ignored, as those around a cell are" with scenarios {
+  with_tool(() => {
+    write_file("old", "location , check, ,\nW-01-02-A , 56, ,\n")
+    listing = run_command("list layout --installed old").stdout
+    expect listing.lines().filter(line => line.ends_with("installed"))
+      == ["3         W-01-02-A  56     01     right  2    A      installed"]
+
+    write_file("old", "location,check, check\nW-01-02-A,56,57\n")
+    expect run_command("list layout --installed old")
+      == refusal(1, "old: two columns have the same name, on line 1")
+  })
+}
+
 test "the layout's installed labels count beside a file's" with scenarios {
   with_tool(() => {
     write_file("layout", "{small}\ninstalled W-01-01-A 12\ninstalled W-02-01-A 34")
