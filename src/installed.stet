@@ -114,6 +114,7 @@ pub data BadFile { message: Text }
 pub fn parse(text: Str) -> List<Label> {
   var labels = List<Label>()
   var rows = csv.named_reader(text, ',') catch e { fail BadFile { message: "{e}" } }
+  rows.rename_columns(name => name.trim()) catch e { fail BadFile { message: "{e}" } }
   if not rows.names.has("location") or not rows.names.has("check") {
     fail BadFile { message: "the first line has to name the columns 'location' and 'check'" }
   }
