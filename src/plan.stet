@@ -150,6 +150,22 @@ pub fn make(layout: Layout) -> List<Location> {
   })
 }
 
+// The spec's own cases, which hold whatever `nearby` says and however `are_nearby` is defined: a
+// picker who's a shelf too high or low, or facing the wrong way, never reads the right number.
+pub proof fn above_and_across_differ(layout: Layout) {
+  claim if make(layout) returns locations {
+    every a in locations {
+      every b in locations {
+        if a.place != b.place
+            and a.place.aisle == b.place.aisle
+            and a.place.depth == b.place.depth {
+          a.check != b.check and a.check != b.check.reversed()
+        }
+      }
+    }
+  }
+}
+
 pub spec fn is_in_walking_order(locations: [Location], layout: Layout) -> Bool {
   every i in 0..locations.size {
     every j in 0..i {
