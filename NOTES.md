@@ -1,6 +1,13 @@
 # Notes
 
 ## Open questions
+- **Should an installed label be tied to its place, as well as its code?** Only its code and number
+  are read. If `numbering` or the pattern changes so that an old code now names another place, that
+  place is taken to have the label, and gets no new one. That's right if the change corrects the
+  layout, and wrong if it renames the racks. The alternative is to refuse a row of import.csv whose
+  aisle, side, bay or level no longer matches, and to record how far along the aisle it was.
+- **Should an installed label be replaced when its shelf becomes high?** After a new tunnel or a lower
+  `reach`, it stays as it is, with no arrow. The alternative is to print it again with its old number.
 - **How near is "nearby"?** The spec names only above and across the aisle. Here it's the whole bay
   and the bay that faces it, anything in the same aisle within two bays and two levels, and the same
   bay and level in the next aisle. A layout can change the two distances, but not below 1.
@@ -12,7 +19,8 @@
 - **Can one level of a bay hold several locations?** The spec has only aisles, bays and levels, so
   it holds one. Describe each pallet position as a bay of its own.
 - **How large can a layout be?** The spec gives no limit, so there's none, and a slip such as
-  `rack bays 1-2000000000` runs out of memory instead of being refused.
+  `rack bays 1-2000000000` or `aisles 1-2000000000` takes about 1 GB a second until memory runs out.
+  The alternative is to refuse a layout over a size that the owner names, such as 5 million locations.
 
 ## Rules that must always hold
 1. Every real location gets exactly one label, and a missing space or a tunnel gets none.
@@ -39,4 +47,9 @@
 - `write` refuses a code of over 31 characters, whose barcode wouldn't fit on the label.
 - A `missing` line that touches no rack is refused as a likely slip. So is a tunnel with no rack in
   or over it, and a layout that has no locations left.
-- `write` never replaces a folder that has anything in it.
+- `write` never replaces a folder that has anything in it. It also refuses `.`, a link to a folder,
+  and a folder whose parent is missing.
+- A layout's lines can end with LF, CR LF or CR. A word that begins with `#` starts a comment, even in
+  a pattern.
+- A file of installed labels can't have two columns of the same name. Spaces around its cells and
+  column names are ignored.

@@ -23,9 +23,9 @@ locations get labels. To replace a label, or take out its location, delete its r
 
     ./racklabels write examples/acme.layout --installed acme/import.csv --out acme-2
 
-`--installed` takes any CSV file with the columns `location` and `check`, and can be repeated. The
+`--installed` takes a CSV file with the columns `location` and `check`, and can be repeated. The
 exit code is 1 if the layout or an installed label is refused, 2 for a wrong command line or a file
-that can't be read, and 3 if the output can't be written.
+that can't be read, and 3 if the folder, the list or the summary can't be written.
 
 ## The layout file
 
@@ -79,8 +79,9 @@ These are proved of the list that every output is written from, for any layout t
 - The list is in walking order, which never goes back to an aisle or a bay that it has left.
 - Each location's code is the pattern filled in with its own aisle, side, bay and level. No two have
   the same code, even if case is ignored.
-- Nearby locations never share a check number, or have its digits reversed. Every number has the
-  layout's count of digits, and no new one begins with 0.
+- Nearby locations never share a check number, or have its digits reversed. Whatever the settings,
+  that includes all those above, below and across the aisle. Every number has the layout's count of
+  digits, and no new one begins with 0.
 - Each label that's declared as installed keeps its number, and no other is taken as installed.
 - End to end, the rolls have each new label once, in walking order, and no installed one. No roll is
   empty, over its size or spread over two aisles.
@@ -94,8 +95,12 @@ It's also proved that once a layout has been read, the list is refused only for 
   declared with two numbers, or clashes with a nearby installed one.
 - It gives up on a location's number only if at least 45 nearby ones are installed or come earlier in
   the walk, or 450 with three digits. That doesn't mean that no numbering exists. The search isn't
-  exhaustive, and with two digits it may miss one when racks have over 20 levels or `nearby` is wide.
-  It then says so, and writes nothing.
+  exhaustive. With two digits it may miss one when racks have over 20 levels or `nearby` is wide, and
+  with three when `nearby` is very wide, such as 15 bays and 15 levels. It then says so, and writes
+  nothing.
+
+A tunnel that gives its bays and begins at the floor is proved to be accepted just if there's a rack
+in or over it.
 
 The proofs begin after the text is read, and end before the files' text is put together. They're
 about runs that finish, so they don't rule out a crash, or a layout that's too large for memory. That
@@ -104,13 +109,15 @@ every run, and the proof about ZPL relies on that.
 
 These are only tested, mostly against a plain model on generated layouts:
 - Reading the layout and the installed labels: which aisles, bays and levels a line's words name, the
-  pattern, the settings, and which mistakes are refused.
+  pattern, the settings, and which other mistakes are refused.
 - The text of the files: that labels and import file agree with the list, that high shelves get their
   arrows, and that a rewound roll is printed backward.
 - That a label's parts fit on the stock at 203 and 300 dpi, and that a code that's too long is
   refused. The ZPL hasn't been tried on a real printer, so print and scan one label first.
 - That numbers are found where it's more crowded than the proof covers.
+- The words of a refusal, and its advice.
 - Keeping sound-alikes and shared digits apart.
-- That a crash, a failing disk or a second run never leaves half a folder.
+- That a crash, a failing disk or a second run never leaves half a folder. A run that's killed may
+  leave a hidden `.partial-tree-of-NAME` beside it, which the next run to that folder removes.
 
 A million locations take about 7 seconds and under 1 GB of memory.
