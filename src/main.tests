@@ -134,6 +134,47 @@ test "the import file has every location, and can be given back as the installed
   })
 }
 
+test "a label whose code now names another bay is refused, but the racks may grow" with scenarios {
+  start = "aisles 1\nlevels A\npattern \{aisle}\{side}\{bay}\{level}\n"
+  with_tool(() => {
+    write_file("layout", "{start}rack bays 1-6")
+    expect run_command("write layout --out first")
+      == CommandResult { stdout: "6 locations: 6 new labels on 1 roll, and 0 already installed\n" }
+
+    write_file("layout", "{start}rack bays 1-6\nnumbering per-side")
+    renumbered = run_command("write layout --installed first/import.csv --out second")
+    expect renumbered.exit_code == 1 and renumbered.stdout == ""
+    expect renumbered.stderr.contains("1L3A")
+    expect read_file("second/import.csv") is none
+
+    write_file("layout", "{start}rack bays 1-8")
+    expect run_command("write layout --installed first/import.csv --out second")
+      == CommandResult { stdout: "8 locations: 2 new labels on 1 roll, and 6 already installed\n" }
+  })
+}
+
+const four_bays = "aisles 01\nlevels A\npattern \{aisle}-\{bay:2}-\{level}\nrack bays 1-4"
+
+test "an older import file is checked on the columns that it has" with scenarios {
+  older = """
+    sequence,location,check,aisle,side,bay,level,label
+    1,01-01-A,73,01,left,1,A,new
+    2,01-02-A,56,01,right,2,A,new
+    3,01-03-A,61,01,left,3,A,new
+    4,01-04-A,45,01,right,4,A,new
+    """
+  with_tool(() => {
+    write_file("old", older)
+    write_file("layout", four_bays)
+    expect run_command("list layout --installed old").stdout.count("installed") == 4
+
+    write_file("layout", "{four_bays}\nnumbering odd-right")
+    flipped = run_command("list layout --installed old")
+    expect flipped.exit_code == 1 and flipped.stdout == ""
+    expect flipped.stderr.lines().size == 4 and flipped.stderr.contains("01-04-A")
+  })
+}
+
 test "the roll sheet says where each new label goes" with scenarios {
   expected = """
     roll,position,location,check,aisle,side,bay,level,stick_on,arrow
