@@ -376,27 +376,80 @@ test "every file matches the model, before and after some labels are installed" 
 
 // Generated warehouses tend to be small, so this one is as full as the model allows. Its last bays
 // begin above a tunnel.
-test "every file matches the model in a full warehouse, with each way of numbering" with scenarios {
-  set_time_limit(120s)
+fn full_warehouse(numbering: model.Numbering) -> Warehouse {
   low = Area { aisles: none, is_left: none, bays: (1, 7), levels: none }
-  warehouse = Warehouse {
+  Warehouse {
     aisles: 4,
     racks: [low, Area { ..low, bays: (8, 9), levels: (2, 4) }],
     gaps: [
       :tunnel(Area { ..low, bays: (7, 9) }, 1),
       :missing(Area { ..low, aisles: (2, 2), bays: (1, 9) }),
     ],
-    numbering: each(model.Numbering.all),
+    numbering,
+    pattern: :aisle_first,
     has_own_side_names: true,
     is_one_way: false,
     has_three_digits: false,
-    nearby: each((3, 1), (1, 3)),
+    nearby: none,
     seed: 1,
     reach: 3,
     roll_size: 9,
     is_300_dpi: true,
     is_rewound: true,
   }
+}
 
-  check_two_runs(warehouse, 2)
+test "every file matches the model in a full warehouse, with each way of numbering" with scenarios {
+  set_time_limit(120s)
+  warehouse = full_warehouse(each(model.Numbering.all))
+  check_two_runs(Warehouse { ..warehouse, nearby: each((3, 1), (1, 3)) }, 2)
+}
+
+// The labels of `before` are on the racks. Each can stay just if `after` gives its code to the spot
+// where it hangs.
+fn check_renaming(before: Warehouse, after: Warehouse) {
+  spots = Map.of(after.walk(), spot => (after.code(spot), spot))
+  if before.walk().is_empty() or spots.is_empty() { return }
+  astray = before.walk().filter(spot => spots.get(before.code(spot)) != spot)
+  with_tool(() => {
+    write_file("layout", before.layout())
+    expect run_command("write layout --out first").exit_code == 0
+    checks = check_import("first", before, Map())
+
+    // The layout that wrote an import file always accepts it.
+    expect run_command("write layout --installed first/import.csv --out same").exit_code == 0
+    expect check_import("same", before, checks) == checks
+
+    write_file("layout", after.layout())
+    second = run_command("write layout --installed first/import.csv --out second")
+    named = second.stderr.lines().map(line => "{line.words().list()[3]}")
+    expect named == astray.map(spot => before.code(spot))
+    if astray.is_empty() {
+      _ = check_import("second", after, checks)
+    } else {
+      expect second.exit_code == 1 and read_file("second/import.csv") is none
+    }
+  })
+}
+
+test "a label stays installed just if its code still names its spot" (
+  warehouse: Warehouse,
+  numbering: model.Numbering,
+  pattern: model.Pattern,
+) with scenarios {
+  set_time_limit(120s)
+  before = warehouse.without_slips()
+  check_renaming(before, Warehouse { ..before, numbering, pattern }.without_slips())
+}
+
+test "a label stays installed just if its code still names its spot, in a full warehouse"
+    with scenarios {
+  set_time_limit(120s)
+  before = full_warehouse(each(model.Numbering.all))
+  after = Warehouse {
+    ..full_warehouse(each(model.Numbering.all)),
+    pattern: each(model.Pattern.all),
+  }
+
+  check_renaming(before, after)
 }

@@ -6,6 +6,13 @@ pub type Count = Int where 1 <= it <= 4
 pub type BayNumber = Int where 1 <= it <= 9
 pub type Numbering = odd_left | odd_right | per_side
 
+// These patterns all look alike, so a code from one can be another spot's in the next.
+pub table Pattern | text: Str {
+  aisle_first     | `{aisle}{side}-{bay:2}-{level}`
+  bay_first       | `{bay}{side}-0{aisle}-{level}`
+  level_first     | `{level}{side}-{bay:2}-{aisle}`
+}
+
 // The ends of a range can be in either order.
 pub data Area {
   aisles: (Count, Count)?,
@@ -21,6 +28,7 @@ pub data Warehouse {
   racks: List<Area>,
   gaps: List<Gap>,
   numbering: Numbering,
+  pattern: Pattern,
   has_own_side_names: Bool,
   is_one_way: Bool,
   has_three_digits: Bool,
@@ -37,7 +45,13 @@ pub data Spot { aisle: Int, is_left: Bool, bay: Int, column: Int, level: Int }
 
 pub fn Warehouse.code(self, spot: Spot) -> Text {
   (left, right) = if @has_own_side_names { ("N", "S") } else { ("L", "R") }
-  "{spot.aisle}{if spot.is_left { left } else { right }}-{spot.bay.zero_pad(2)}-{spot.level}"
+  (first, middle, last) = match @pattern {
+    :aisle_first => (spot.aisle, spot.bay, spot.level)
+    :bay_first => (spot.bay, spot.aisle, spot.level)
+    :level_first => (spot.level, spot.bay, spot.aisle)
+  }
+
+  "{first}{if spot.is_left { left } else { right }}-{middle.zero_pad(2)}-{last}"
 }
 
 fn is_between(number: Int, one: Int, other: Int) -> Bool {
@@ -135,7 +149,7 @@ pub fn Warehouse.layout(self) -> Text {
   var lines: List<Text> = [
     "aisles 1-{@aisles}",
     "levels 1-4",
-    `pattern {aisle}{side}-{bay:2}-{level}`,
+    "pattern {@pattern.text}",
     "roll {@roll_size}",
     "seed {@seed}",
   ]
