@@ -10,7 +10,7 @@ an import file. Build it with `stet build -o racklabels`.
 
 | File | What it has |
 |-|-|
-| import.csv | Every location in walking order: sequence, location, check, aisle, side, bay, level, and whether its label is new or installed |
+| import.csv | Every location in walking order: sequence, location, check, aisle, side, bay, level, whether its label is new or installed, and from_front. That's which bay it is along its own side, counted from 1 at the front, whether or not the bays before it have racks |
 | roll-1-aisle-01.zpl, … | The new labels in the order they're stuck on, for a ZPL printer with 4 by 2 inch stock. Each has the code, its barcode and the check number. Each aisle starts a new roll |
 | rolls.csv | Where each label of each roll goes, for the crew or a print shop |
 

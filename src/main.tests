@@ -125,12 +125,26 @@ test "the import file has every location, and can be given back as the installed
   with_tool(() => {
     expect run_command("write layout --out first").exit_code == 0
     first = read_file("first/import.csv") else ""
-    expect first.lines().map(line => line.split(',').list())
+    expect first.lines().map(line => line.cut_last(',').0.split(',').list())
       == run_command("list layout").stdout.lines().map(line => line.words().list())
+    expect first.lines().filter_map(line => line.cut_last(',').1).join(" ")
+      == "from_front 1 1 1 2 2 1 1"
 
     write_file("layout", "{small}\nseed 2")
     expect run_command("write layout --installed first/import.csv --out second").exit_code == 0
     expect read_file("second/import.csv") == first.replace(",new", ",installed")
+  })
+}
+
+test "from_front counts the bays of one side, whether or not they have racks" with scenarios {
+  (numbering, expected) = each(("odd-left", "2 2"), ("odd-right", "2 2"), ("per-side", "3 3 4 4"))
+  with_tool(() => {
+    write_file(
+      "layout",
+      "aisles 1\nlevels A\npattern \{side}\{bay}\nrack bays 3-4\nnumbering {numbering}",
+    )
+    expect run_command("write layout --out labels").exit_code == 0
+    expect csv_rows("labels/import.csv").map(row => row[8]).join(" ") == expected
   })
 }
 
@@ -285,7 +299,7 @@ fn check_import(folder: Str, warehouse: Warehouse, kept: Map<Text, Text>) -> Map
     installed = kept.get(warehouse.code(spot))
     label = if installed is none { "new" } else { "installed" }
     expect rows[at].join(",")
-      == "{at + 1},{spot_cells(warehouse, spot, installed else check)},{label}"
+      == "{at + 1},{spot_cells(warehouse, spot, installed else check)},{label},{spot.column}"
     expect check.size == if warehouse.has_three_digits { 3 } else { 2 }
     backward = check.bytes.reversed()
     for before in 0..at {

@@ -87,6 +87,19 @@ pub fn Naming.code(self, place: Place) -> Text {
 
 pub fn Naming.bay(self, place: Place) -> Int { @numbering.bay(place.side, place.depth) }
 
+// The columns of the import file that say where a location is.
+pub type Column = aisle | side | bay | level | from_front
+
+pub fn Naming.cell(self, place: Place, column: Column) -> Text {
+  match column {
+    :aisle => @aisles[place.aisle]
+    :side => place.side.name
+    :bay => "{@bay(place)}"
+    :level => @levels[place.level]
+    :from_front => "{place.depth + 1}"
+  }
+}
+
 // Says where a place is without using its code, which may be what's wrong.
 pub fn Naming.describe(self, place: Place) -> Text {
   "aisle {@aisles[place.aisle]} {place.side.name} bay {@bay(place)} level {@levels[place.level]}"

@@ -2,7 +2,7 @@
 import csv
 import unicode
 import ./layout { Layout }
-import ./naming { Naming }
+import ./naming { Column, Naming }
 import ./plan { Location }
 import ./rolls { Roll }
 
@@ -13,10 +13,10 @@ fn location_cells(location: Location, naming: Naming) -> List<Text> {
   [
     location.code,
     location.check.spelled(),
-    naming.aisles[place.aisle],
-    place.side.name,
-    "{naming.bay(place)}",
-    naming.levels[place.level],
+    naming.cell(place, :aisle),
+    naming.cell(place, :side),
+    naming.cell(place, :bay),
+    naming.cell(place, :level),
   ]
 }
 
@@ -42,7 +42,10 @@ pub fn listing(locations: [Location], naming: Naming) -> Text {
 }
 
 pub fn import_file(locations: [Location], naming: Naming) -> Text {
-  to_csv(location_rows(locations, naming))
+  var rows = location_rows(locations, naming)
+  rows[0].push(Column.from_front.name)
+  for at, location in locations { rows[at + 1].push(naming.cell(location.place, :from_front)) }
+  to_csv(rows)
 }
 
 // Tells the crew where each label goes. A print shop can work from this too.
