@@ -2,11 +2,28 @@
 import csv
 import ./board { Board, are_nearby }
 import ./checks { Rules }
-import ./naming { Naming }
+import ./naming { Column, Naming }
 import ./racks { Place }
 import ./spoken { Check, clash }
 
-pub data Label { code: Text, check: Check }
+// `whereabouts` is what its row says about where it hangs. If that's nothing, it's taken on trust.
+pub data Label { code: Text, check: Check, whereabouts: List<Cell> = [] }
+
+pub data Cell { column: Column, text: Text }
+
+// Whether all that the label's row says is so of this place.
+pub spec fn Label.hangs_at(self, place: Place, naming: Naming) -> Bool {
+  every cell in @whereabouts {
+    if naming.cell(place, cell.column) returns value { agree(cell.text, value) }
+  }
+}
+
+// A spreadsheet may change a cell's case, and add or drop a number's leading zeros.
+fn agree(one: Str, other: Str) -> Bool {
+  one.equals_no_case_ascii(other)
+    or (one.bytes.all(byte => byte.is_digit())
+      and one.trim_start_chars("0") == other.trim_start_chars("0"))
+}
 
 pub type Problem =
   | unknown_code(Label)
@@ -37,20 +54,18 @@ spec fn is_declared(place: Place, check: Check, labels: [Label], places: Map<Tex
 }
 
 pub fn Problem.explain(self, naming: Naming) -> Text {
-  (label, reason) = match self {
-    :unknown_code(label) => (label, "isn't a location in this layout")
-    :wrong_length(label) => (label, "needs 'digits {label.check.length()}' in the layout")
-    :two_numbers(label, other) => (label, "is also declared with {other.spelled()}")
+  match self {
+    :unknown_code(label) => "{label.title()} isn't a location in this layout"
+    :wrong_length(label) => "{label.title()} needs 'digits {label.check.length()}' in the layout"
+    :two_numbers(label, other) => "{label.title()} is also declared with {other.spelled()}"
     :too_alike(label, neighbor, theirs) => {
-      (
-        label,
-        "is too near {naming.code(neighbor)} ({theirs.spelled()}): undeclare one to get it a new label",
-      )
+      near = "{naming.code(neighbor)} ({theirs.spelled()})"
+      "{label.title()} is too near {near}: undeclare one to get it a new label"
     }
   }
-
-  "installed label {label.code} ({label.check.spelled()}) {reason}"
 }
+
+fn Label.title(self) -> Text { "installed label {@code} ({@check.spelled()})" }
 
 pub data Problems { all: List<Problem> }
 
@@ -110,7 +125,8 @@ pub fn keep(labels: [Label], places: Map<Text, Place>, rules: Rules) -> Board {
 
 pub data BadFile { message: Text }
 
-// Reads the columns `location` and `check`, so an earlier run's import file will do as it is.
+// Reads the columns `location` and `check`, and any that say where a label hangs, so an earlier
+// run's import file will do as it is.
 pub fn parse(text: Str) -> List<Label> {
   var labels = List<Label>()
   var rows = csv.named_reader(text, ',') catch e { fail BadFile { message: "{e}" } }
@@ -119,6 +135,8 @@ pub fn parse(text: Str) -> List<Label> {
     fail BadFile { message: "the first line has to name the columns 'location' and 'check'" }
   }
 
+  // If `Aisle` were skipped as an unknown column, its labels would be taken on trust.
+  columns = rows.names.map(name => Column.from_name(name.lower_ascii()))
   while rows.next() catch e { fail BadFile { message: "{e}" } } {
     code = (rows.get("location") else panic("the header has this column")).trim()
     digits = (rows.get("check") else panic("the header has this column")).trim()
@@ -129,8 +147,19 @@ pub fn parse(text: Str) -> List<Label> {
       message: "line {rows.line}: '{digits}' isn't a check number of 2 or 3 digits",
     }
 
-    labels.push(Label { code, check })
+    labels.push(Label { code, check, whereabouts: read_whereabouts(rows.row, columns) })
   }
 
   labels
+}
+
+fn read_whereabouts(row: [Text], columns: [Column?]) -> List<Cell> {
+  var cells = List<Cell>()
+  for at, text in row {
+    if columns[at] is some(column) and not text.is_blank() {
+      cells.push(Cell { column, text: text.trim() })
+    }
+  }
+
+  cells
 }

@@ -126,6 +126,15 @@ pub fn make(layout: Layout) -> List<Location> {
     }
   }
 
+  // A label is never taken as installed at a place other than the one that its row gives.
+  claim if succeeds {
+    every label in layout.installed {
+      every each in result {
+        if each.code == label.code { label.hangs_at(each.place, layout.naming) }
+      }
+    }
+  }
+
   // Whatever a refusal says is so.
   claim if fails refusal { refusal.is_deserved(layout) }
 

@@ -1,0 +1,37 @@
+test agree {
+  "left", "left"                                   => true
+  "LEFT", "left"                                   => true
+  "left", "right"                                  => false
+  "1", "01"                                        => true
+  "001", "1"                                       => true
+  "0", "00"                                        => true
+  "0", "1"                                         => false
+  "10", "1"                                        => false
+  "1A", "01A"                                      => false
+  "01A", "1A"                                      => false
+  "P1", "P01"                                      => false
+  "+1", "1"                                        => false
+  "1.0", "1"                                       => false
+  "0123456789012345678901", "123456789012345678901" => true
+  "123456789012345678902", "123456789012345678901" => false
+}
+
+fn whereabouts(text: Str) -> List<Text> {
+  parse(text).map(label => {
+    label.whereabouts.map(cell => "{cell.column.name}={cell.text}").join(" ")
+  })
+}
+
+test "a row says where its label hangs in any of five columns, and a blank cell says nothing" {
+  text = """
+    from_front,note,level,location,bay,check,side,aisle
+    2,torn, a ,X,03,12,Left,1
+    , , ,Y,4,34,,
+    ,,,Z,,56,,
+    """
+  expect whereabouts(text) == ["from_front=2 level=a bay=03 side=Left aisle=1", "bay=4", ""]
+}
+
+test "the name of such a column can be in any case" {
+  expect whereabouts("location,check, Aisle ,BAY,bay\nX,12,1,2,3") == ["aisle=1 bay=2 bay=3"]
+}
