@@ -1,11 +1,6 @@
 # Notes
 
 ## Open questions
-- **Should an installed label be tied to its place, as well as its code?** Only its code and number
-  are read. If `numbering` or the pattern changes so that an old code now names another place, that
-  place is taken to have the label, and gets no new one. That's right if the change corrects the
-  layout, and wrong if it renames the racks. The alternative is to refuse a row of import.csv whose
-  aisle, side, bay or level no longer matches, and to record how far along the aisle it was.
 - **Should an installed label be replaced when its shelf becomes high?** After a new tunnel or a lower
   `reach`, it stays as it is, with no arrow. The alternative is to print it again with its old number.
 - **How near is "nearby"?** The spec names only above and across the aisle. Here it's the whole bay
@@ -32,6 +27,9 @@
 7. A location's code is the client's pattern, filled in with that location's own names.
 8. A layout is refused only for a reason that's true.
 9. Nothing that's printed on a label can be taken by the printer for a command.
+10. A label is never taken as installed at a place other than the one that its row gives.
+11. An import.csv is always accepted with the layout that wrote it, and every label in it keeps its
+    number.
 
 ## Other rules that a user would notice
 - A bay is walked left side first, each side from the floor up. The snake doesn't turn for an aisle
@@ -53,3 +51,6 @@
   a pattern.
 - A file of installed labels can't have two columns of the same name. Spaces around its cells and
   column names are ignored.
+- The names of the columns that give a label's place can be in any case, as in `Aisle`. `location` and
+  `check` have to be in lower case.
+- A label gets one line of a refusal. If it has moved, that's what the line says.

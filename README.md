@@ -27,6 +27,18 @@ locations get labels. To replace a label, or take out its location, delete its r
 exit code is 1 if the layout or an installed label is refused, 2 for a wrong command line or a file
 that can't be read, and 3 if the folder, the list or the summary can't be written.
 
+If the file has any of the columns `aisle`, `side`, `bay`, `level` and `from_front`, each such cell has
+to agree with the location that the row's code names today. Case, spaces around the cell and a
+number's leading zeros are ignored, and a blank cell says nothing. So a new `numbering` or pattern
+that gives an installed code to another place is refused, with a line for each such label. Delete its
+row to get a new label, or blank those cells if the label does hang in the right place. That check has
+two limits:
+- A label that comes with no place, as on an `installed` line, is taken on trust. An older import.csv,
+  which has no `from_front`, is checked only on the columns that it has, so it may not show a change
+  to or from `per-side`.
+- Aisles and levels are compared by name, so giving their names to other aisles or levels can't be
+  seen.
+
 ## The layout file
 
     # Acme moves into four aisles.

@@ -1,5 +1,6 @@
 // Labels that are on the racks already, and have to keep their numbers.
 import csv
+import printf
 import ./board { Board, are_nearby }
 import ./checks { Rules }
 import ./naming { Column, Naming }
@@ -18,6 +19,12 @@ pub spec fn Label.hangs_at(self, place: Place, naming: Naming) -> Bool {
   }
 }
 
+fn Label.wrong_cells(self, place: Place, naming: Naming) -> List<Cell> {
+  claim result.is_empty() == @hangs_at(place, naming)
+
+  @whereabouts.filter(cell => not agree(cell.text, naming.cell(place, cell.column)))
+}
+
 // A spreadsheet may change a cell's case, and add or drop a number's leading zeros.
 fn agree(one: Str, other: Str) -> Bool {
   one.equals_no_case_ascii(other)
@@ -27,14 +34,23 @@ fn agree(one: Str, other: Str) -> Bool {
 
 pub type Problem =
   | unknown_code(Label)
+  | moved(Label, to: Place)
   | wrong_length(Label)
   | two_numbers(Label, other: Check)
   | too_alike(Label, neighbor: Place, theirs: Check)
 
 // Whether what the problem says is so. `places` has each location under its code.
-pub spec fn Problem.is_true(self, labels: [Label], places: Map<Text, Place>, rules: Rules) -> Bool {
+pub spec fn Problem.is_true(
+  self,
+  labels: [Label],
+  places: Map<Text, Place>,
+  naming: Naming,
+  rules: Rules,
+) -> Bool {
   match self {
     :unknown_code(label) => labels.has(label) and not places.has(label.code)
+    :moved(label, place) =>
+      labels.has(label) and places.get(label.code) == place and not label.hangs_at(place, naming)
     :wrong_length(label) => labels.has(label) and label.check.length() != rules.length
     :two_numbers(label, other) => labels.has(label)
       and places.get(label.code) is some(place)
@@ -56,6 +72,13 @@ spec fn is_declared(place: Place, check: Check, labels: [Label], places: Map<Tex
 pub fn Problem.explain(self, naming: Naming) -> Text {
   match self {
     :unknown_code(label) => "{label.title()} isn't a location in this layout"
+    :moved(label, place) => {
+      wrong = label.wrong_cells(place, naming)
+      in_file = wrong.map(cell => "{cell.column.name} {printf.replace_control_chars(cell.text)}")
+      in_layout = wrong.map(cell => "{cell.column.name} {naming.cell(place, cell.column)}")
+      "{label.title()} has {in_file.join(", ")} in its file, but {in_layout.join(", ")} in the layout: "
+        + "delete the row to get a new label, or blank those cells if it does hang in the right place"
+    }
     :wrong_length(label) => "{label.title()} needs 'digits {label.check.length()}' in the layout"
     :two_numbers(label, other) => "{label.title()} is also declared with {other.spelled()}"
     :too_alike(label, neighbor, theirs) => {
@@ -71,11 +94,13 @@ pub data Problems { all: List<Problem> }
 
 // Returns a board with just these labels on it. If it fails, it lists every label that can't stay
 // beside the ones before it, so the rest would be accepted without those.
-pub fn keep(labels: [Label], places: Map<Text, Place>, rules: Rules) -> Board {
+pub fn keep(labels: [Label], places: Map<Text, Place>, naming: Naming, rules: Rules) -> Board {
   claim if succeeds { result.nearby == rules.nearby }
   claim if succeeds {
     every label in labels {
-      places.get(label.code) is some(place) and result.checks.get(place) == label.check
+      places.get(label.code) is some(place)
+        and result.checks.get(place) == label.check
+        and label.hangs_at(place, naming)
     }
   }
 
@@ -89,16 +114,18 @@ pub fn keep(labels: [Label], places: Map<Text, Place>, rules: Rules) -> Board {
 
   claim if fails problems {
     problems.all.size > 0
-      and every problem in problems.all { problem.is_true(labels, places, rules) }
+      and every problem in problems.all { problem.is_true(labels, places, naming, rules) }
   }
 
   var board = Board.new(rules.nearby), problems = List<Problem>()
   for at, label in labels {
     invariant every place, check in board.checks { is_declared(place, check, labels, places) }
-    invariant every problem in problems { problem.is_true(labels, places, rules) }
+    invariant every problem in problems { problem.is_true(labels, places, naming, rules) }
     invariant if problems.is_empty() {
       every done in labels[..at] {
-        places.get(done.code) is some(place) and board.checks.get(place) == done.check
+        places.get(done.code) is some(place)
+          and board.checks.get(place) == done.check
+          and done.hangs_at(place, naming)
       }
     }
 
@@ -107,7 +134,9 @@ pub fn keep(labels: [Label], places: Map<Text, Place>, rules: Rules) -> Board {
       continue
     }
 
-    if label.check.length() != rules.length {
+    if not label.wrong_cells(place, naming).is_empty() {
+      problems.push(:moved(label, place))
+    } else if label.check.length() != rules.length {
       problems.push(:wrong_length(label))
     } else if board.checks.get(place) is some(other) {
       if other != label.check { problems.push(:two_numbers(label, other)) }

@@ -189,6 +189,78 @@ test "an older import file is checked on the columns that it has" with scenarios
   })
 }
 
+test "a spreadsheet's case, spaces, zeros and blank cells don't move a label" with scenarios {
+  sheet = """
+    location,check,aisle,side,bay,level,from_front
+    01-01-A,21,1, Left ,01,a,1
+    01-03-A,34,,,,,
+    01-04-A,58,1,RIGHT,4,A,2
+    """
+  expected = """
+    sequence  location  check  aisle  side   bay  level  label
+    1         01-01-A   21     01     left   1    A      installed
+    2         01-02-A   67     01     right  2    A      installed
+    3         01-03-A   34     01     left   3    A      installed
+    4         01-04-A   58     01     right  4    A      installed
+
+    """
+  with_tool(() => {
+    write_file("layout", four_bays)
+    write_file("sheet", sheet)
+    write_file("plain", "location,check\n01-02-A,67\n")
+    expect run_command("list layout --installed sheet --installed plain")
+      == CommandResult { stdout: expected }
+  })
+}
+
+const ways_out =
+  "delete the row to get a new label, or blank those cells if it does hang in the right place"
+
+test "any one cell that disagrees is refused, though the label is also declared with no place"
+    with scenarios {
+  (column, cell, today) = each(
+    ("aisle", "02", "01"),
+    ("side", "L", "left"),
+    ("bay", "0", "3"),
+    ("level", "B", "A"),
+    ("from_front", "3", "2"),
+  )
+  both = "{column} {cell} in its file, but {column} {today} in the layout"
+  with_tool(() => {
+    write_file("layout", "{four_bays}\ninstalled 01-03-A 12")
+    write_file("old", "location,check,{column}\n01-03-A,12,{cell}\n")
+    expect run_command("list layout --installed old")
+      == refusal(1, "installed label 01-03-A (12) has {both}: {ways_out}")
+  })
+}
+
+// 01-02-A isn't told that it's too near 01-01-A, whose label may hang far away.
+test "each label that has moved gets one line, among the other problems" with scenarios {
+  old = """
+    location,check,side,bay,level
+    01-01-A,12,right,2,A
+    01-02-A,21,right,2,A
+    01-05-A,34,left,5,A
+    01-03-A,21,left,3,A
+    01-04-A,56,right,4,"A
+    B"
+    """
+  with_tool(() => {
+    write_file("layout", four_bays)
+    write_file("old", old)
+    expect run_command("list layout --installed old") == CommandResult {
+      exit_code: 1,
+      stderr: """
+        racklabels: installed label 01-01-A (12) has side right, bay 2 in its file, but side left, bay 1 in the layout: {ways_out}
+        racklabels: installed label 01-05-A (34) isn't a location in this layout
+        racklabels: installed label 01-03-A (21) is too near 01-02-A (21): undeclare one to get it a new label
+        racklabels: installed label 01-04-A (56) has level A\u{fffd}B in its file, but level A in the layout: {ways_out}
+
+        """,
+    }
+  })
+}
+
 test "the roll sheet says where each new label goes" with scenarios {
   expected = """
     roll,position,location,check,aisle,side,bay,level,stick_on,arrow

@@ -25,8 +25,9 @@ spec fn Refusal.is_deserved(self, layout: Layout) -> Bool {
       and are_same_code(layout.naming.spelling(first), code)
       and are_same_code(layout.naming.spelling(second), code)
     :installed(problems) => problems.size > 0 and any places: Map<Text, Place> {
-      is_directory(places, layout)
-        and every problem in problems { problem.is_true(layout.installed, places, layout.checks) }
+      is_directory(places, layout) and every problem in problems {
+        problem.is_true(layout.installed, places, layout.naming, layout.checks)
+      }
     }
 
     // The search isn't exhaustive, so this says only that the place is crowded.
@@ -143,7 +144,7 @@ pub fn make(layout: Layout) -> List<Location> {
   codes = unique_codes(places, layout.naming)
   directory = by_code(codes, places)
   prove is_directory(directory, layout)
-  kept = installed.keep(layout.installed, directory, layout.checks) catch problems {
+  kept = installed.keep(layout.installed, directory, layout.naming, layout.checks) catch problems {
     fail Refusal.installed(problems.all)
   }
 
