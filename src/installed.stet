@@ -32,6 +32,30 @@ fn agree(one: Str, other: Str) -> Bool {
       and one.trim_start_chars("0") == other.trim_start_chars("0"))
 }
 
+// A label hangs at `spot`, and has its row from that day's import file. However the racks have been
+// renamed since, it never passes for one across the aisle, or in another bay along it.
+pub proof fn a_row_fits_one_bay(
+  label: Label,
+  spot: Place,
+  before: Naming,
+  place: Place,
+  today: Naming,
+) {
+  require label.whereabouts.has(Cell { column: :side, text: before.cell(spot, :side) })
+  require label.whereabouts.has(Cell { column: :from_front, text: before.cell(spot, :from_front) })
+  claim if today.cell(place, :from_front) returns _ and label.hangs_at(place, today) {
+    place.side == spot.side and place.depth == spot.depth
+  }
+
+  distinct_ints_print_differently(spot.depth + 1, place.depth + 1)
+  if before.cell(spot, :from_front) returns was and today.cell(place, :from_front) returns now {
+    prove was[0] != '0' and now[0] != '0'
+    prove if agree(was, now) { was == now }
+    prove was == signed_decimal(spot.depth + 1) and now == signed_decimal(place.depth + 1)
+    prove if label.hangs_at(place, today) { agree(was, now) }
+  }
+}
+
 pub type Problem =
   | unknown_code(Label)
   | moved(Label, to: Place)
@@ -184,6 +208,7 @@ pub fn parse(text: Str) -> List<Label> {
 
 fn read_whereabouts(row: [Text], columns: [Column?]) -> List<Cell> {
   var cells = List<Cell>()
+  cells.reserve(columns.count(column => column is not none))
   for at, text in row {
     if columns[at] is some(column) and not text.is_blank() {
       cells.push(Cell { column, text: text.trim() })

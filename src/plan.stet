@@ -1,7 +1,7 @@
 // Works out every location of a layout. Each output is written from this one list.
 import ./board { are_nearby }
 import ./checks
-import ./installed
+import ./installed { Label }
 import ./layout { Layout }
 import ./naming { Naming, is_code_text }
 import ./racks { Place }
@@ -173,6 +173,47 @@ pub proof fn above_and_across_differ(layout: Layout) {
         }
       }
     }
+  }
+}
+
+// A layout is never refused once all its own labels are declared, with any of the import file's
+// cells.
+pub proof fn its_own_labels_are_accepted(layout: Layout, labels: List<Label>) {
+  claim if make(layout) returns locations and are_labels_of(labels, locations, layout.naming) {
+    not (make(Layout { ..layout, installed: labels }) fails)
+  }
+
+  if make(layout) returns locations and are_labels_of(labels, locations, layout.naming) {
+    if make(Layout { ..layout, installed: labels }) fails refusal {
+      prove refusal is not :no_locations
+      prove refusal is not :same_code(_, _, _)
+      prove refusal is not :no_number_left(_)
+      if refusal is :installed(problems) {
+        prove problems[0] is not :unknown_code(_)
+        prove problems[0] is not :wrong_length(_)
+        prove problems[0] is not :moved(_, _)
+        prove problems[0] is not :two_numbers(_, _)
+        prove every places: Map<Text, Place> {
+          if is_directory(places, layout) {
+            every label in labels {
+              any each in locations {
+                places.get(label.code) == each.place and label.check == each.check
+              }
+            }
+          }
+        }
+
+        prove problems[0] is not :too_alike(_, _, _)
+      }
+    }
+  }
+}
+
+spec fn are_labels_of(labels: [Label], locations: [Location], naming: Naming) -> Bool {
+  labels.size == locations.size and every at, label in labels {
+    label.code == locations[at].code
+      and label.check == locations[at].check
+      and label.hangs_at(locations[at].place, naming)
   }
 }
 
