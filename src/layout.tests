@@ -152,6 +152,30 @@ test "a mistake is refused with its line" {
   expect refusal("{start}rack bays 1-4\n{line}") == "5: {message}"
 }
 
+const too_many_spaces =
+  "the 'rack' lines can describe 2,000,000 spaces in all, and this one takes them over"
+
+const too_many_names = "a line can give 10,000 names at most"
+const too_far = "a distance can be 10,000 at most"
+
+test "a layout that's too large is refused, with the line and the limit" {
+  expect refusal("{start}rack bays 1-2000000000") == "4: {too_many_spaces}"
+  expect refusal("{start}rack bay 1\nsides 1-10001") == "5: {too_many_names}"
+  expect refusal("{start}rack bay 1\nnearby bays 2000000000 levels 1") == "5: {too_far}"
+}
+
+test "racks count in full, before missing spaces and where they overlap" {
+  full = "aisles 1-100\nlevels 1-10\npattern \{aisle}-\{bay:4}-\{level}\nrack bays 1-2000\n"
+  expect refusal("{full}missing bays 3-2000") == "accepted"
+  expect refusal("{full}rack aisle 1 bay 1 level 1\nmissing bays 3-2000") == "5: {too_many_spaces}"
+}
+
+test "a missing space or a tunnel may run far past the racks" {
+  expect codes(
+    "rack aisle 01 bays 1-4\nmissing bays 2-2000000000\ntunnel bays 1-2000000000 level A"
+  ) == "01L1B 01L1C"
+}
+
 test "a missing space that's only under a rack is refused" {
   expect refusal("{start}rack bay 1 level C\nmissing bay 1 level A") == "5: there's no rack there"
 }
