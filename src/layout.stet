@@ -57,6 +57,7 @@ fn Line.words(self) -> List<Text> { @value.words().map(word => "{word}") }
 pub fn parse(text: Str) -> Layout {
   // The racks, missing spaces and tunnels are just what their lines describe, in any order.
   claim if succeeds { has_areas_of(result, read_lines(text)) }
+  claim if succeeds { result.is_within_limits() }
 
   lines = read_lines(text)
   for needed in [Keyword.aisles, :levels, :pattern, :rack] {
@@ -74,6 +75,12 @@ pub fn parse(text: Str) -> Layout {
   }
 
   layout
+}
+
+spec fn Layout.is_within_limits(self) -> Bool {
+  @racks.built.sum(block => block.spaces()) <= 2_000_000
+    and max(@naming.aisles.size, @naming.levels.size) <= 10_000
+    and max(@checks.nearby.bays, @checks.nearby.levels) <= 10_000
 }
 
 spec fn has_areas_of(layout: Layout, lines: [Line]) -> Bool {

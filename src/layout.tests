@@ -1,5 +1,6 @@
 import ./board { Nearby }
 import ./checks
+import ./model
 import ./racks { Place }
 
 const start = "aisles 01-03\nlevels A-C\npattern \{aisle}\{side}\{bay}\{level}\n"
@@ -168,6 +169,39 @@ test "racks count in full, before missing spaces and where they overlap" {
   full = "aisles 1-100\nlevels 1-10\npattern \{aisle}-\{bay:4}-\{level}\nrack bays 1-2000\n"
   expect refusal("{full}missing bays 3-2000") == "accepted"
   expect refusal("{full}rack aisle 1 bay 1 level 1\nmissing bays 3-2000") == "5: {too_many_spaces}"
+}
+
+test "racks are refused just if they're over the limit, at the line that takes them over" (
+  generated: model.Warehouse,
+) {
+  warehouse = generated.without_slips()
+  over = each(0, 1)
+  room = 2_000_000 - warehouse.spaces() + over
+  last_bay = if warehouse.numbering == :per_side { room } else { 2 * room }
+  text = "rack aisle 1 side left level 1 bays 1-{last_bay}\n{warehouse.layout()}"
+  last_rack =
+    text.lines().find_last_where(line => line.starts_with("rack")) else panic("it has one")
+  expect refusal(text) == if over == 0 { "accepted" } else { "{last_rack + 1}: {too_many_spaces}" }
+}
+
+test "names are refused just if their line gives over 10,000, however they're written" {
+  (keyword, other) = each(("aisles", "levels"), ("levels", "aisles"))
+  over = each(0, 1)
+  names = each(
+    "1-{10_000 + over}",
+    "P{9999 + over}-P0",
+    "1-5000 B1-B{5000 + over}",
+    "1-{9974 + over} A-Z",
+    "1-{9999 + over} Dock",
+  )
+  expect refusal("{other} X\n{keyword} {names}\npattern X\nrack bay 1")
+    == if over == 0 { "accepted" } else { "2: {too_many_names}" }
+}
+
+test "a distance is refused just if it's over 10,000" {
+  (bays, levels) = (each(1, 10_000, 10_001), each(1, 10_000, 10_001))
+  expect refusal("{start}rack bay 1\nnearby bays {bays} levels {levels}")
+    == if max(bays, levels) <= 10_000 { "accepted" } else { "5: {too_far}" }
 }
 
 test "a missing space or a tunnel may run far past the racks" {

@@ -183,6 +183,12 @@ pub fn Warehouse.layout(self) -> Text {
   lines.join("\n")
 }
 
+// What the rack lines describe, with a spot counted once for each line that has it.
+pub fn Warehouse.spaces(self) -> Int {
+  spots = @all_spots()
+  @racks.sum(rack => spots.count(spot => rack.has(spot)))
+}
+
 fn Warehouse.is_real(self, spot: Spot) -> Bool {
   @racks.any(rack => rack.has(spot)) and not @gaps.any(gap => gap.area().has(spot))
 }

@@ -16,6 +16,8 @@ pub data Span { start: Size, end: Size }
 
 pub fn Span.has(self, position: Int) -> Bool { @start <= position < @end }
 
+fn Span.size(self) -> Size { max(@end - @start, 0) }
+
 fn Span.overlap(self, other: Span) -> Span? {
   common = Span { start: max(@start, other.start), end: min(@end, other.end) }
   if common.start < common.end { common } else { none }
@@ -30,6 +32,8 @@ pub fn Block.covers(self, place: Place) -> Bool {
     and @side == place.side
     and @levels.has(place.level)
 }
+
+pub spec fn Block.spaces(self) -> Int { @aisles.size() * @depths.size() * @levels.size() }
 
 // The place at the front and bottom of the block's first aisle, which it covers unless it's empty.
 pub spec fn Block.corner(self) -> Place {
@@ -53,14 +57,25 @@ fn Block.overlap(self, other: Block) -> Block? {
 
 pub fn Block.places(self) -> List<Place> {
   claim every place: Place { result.has(place) == @covers(place) }
+  claim result.size == @spaces()
 
   var places = List<Place>()
   for aisle in @aisles.start..@aisles.end {
+    invariant places.size == (aisle - @aisles.start) * @depths.size() * @levels.size()
+
     for depth in @depths.start..@depths.end {
+      invariant places.size
+        == ((aisle - @aisles.start) * @depths.size() + depth - @depths.start) * @levels.size()
+
       for level in @levels.start..@levels.end {
         invariant every p: Place {
           places.has(p) == (@covers(p) and (p.aisle, p.depth, p.level) < (aisle, depth, level))
         }
+
+        invariant places.size
+          == ((aisle - @aisles.start) * @depths.size() + depth - @depths.start) * @levels.size()
+            + level
+            - @levels.start
 
         places.push(Place { aisle, depth, side: @side, level })
       }
