@@ -13,9 +13,6 @@
   inch labels, and the import file is CSV.
 - **Can one level of a bay hold several locations?** The spec has only aisles, bays and levels, so
   it holds one. Describe each pallet position as a bay of its own.
-- **How large can a layout be?** The spec gives no limit, so there's none, and a slip such as
-  `rack bays 1-2000000000` or `aisles 1-2000000000` takes about 1 GB a second until memory runs out.
-  The alternative is to refuse a layout over a size that the owner names, such as 5 million locations.
 
 ## Rules that must always hold
 1. Every real location gets exactly one label, and a missing space or a tunnel gets none.
@@ -30,6 +27,8 @@
 10. A label is never taken as installed at a place other than the one that its row gives.
 11. An import.csv is always accepted with the layout that wrote it, and every label in it keeps its
     number.
+12. A layout is refused for its size only if it's over one of the limits in README.md: 2,000,000
+    spaces, 10,000 names on a line, or a `nearby` distance of 10,000.
 
 ## Other rules that a user would notice
 - A bay is walked left side first, each side from the floor up. The snake doesn't turn for an aisle

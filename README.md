@@ -78,6 +78,14 @@ Lines can be in any order, and the first four of these are required.
 An AREA is any of `aisles 01-03`, `side left`, `bays 9-10` and `levels A-B`, each with one value or a
 range. It takes all of what it doesn't mention.
 
+A layout that's over one of these **limits** is refused at once, with the line that takes it over:
+- The `rack` lines may describe 2,000,000 spaces in all. Each line's spaces count in full, before
+  missing spaces and tunnels, even where lines overlap.
+- A line may give 10,000 names.
+- A `nearby` distance may be 10,000.
+
+A `missing` or `tunnel` line may run far past the racks.
+
 **Nearby** locations are those in the same bay or the one across the aisle, at any height, those on
 either side of the aisle within the `nearby` distances, and those at the same bay and level in the
 next aisles. Where it can, the program also keeps sound-alikes such as 15 and 50 apart, and gives a

@@ -8,9 +8,13 @@ import ./rolls
 import ./spoken { Check }
 import ./zpl
 
+const max_spaces = 2_000_000
+const max_distance = 10_000
+
 pub data Layout {
   naming: Naming,
   racks: Racks = Racks {},
+  spaces: Size = 0,  // How many the rack lines describe, each line in full.
   walk: Walk = :snake,
   checks: checks.Rules = checks.Rules {},
   rolls: rolls.Rules = rolls.Rules {},
@@ -69,7 +73,7 @@ pub fn parse(text: Str) -> Layout {
   var layout = Layout { naming: Naming { aisles: [], levels: [], pattern: [] } }
   staged = lines.sorted_by(line => stage(line.keyword))
   for at, line in staged {
-    invariant has_areas_of(layout, staged[..at])
+    invariant has_areas_of(layout, staged[..at]) and layout.is_within_limits()
 
     layout.apply(line) catch Mistake { message } { fail LayoutError { line: line.number, message } }
   }
@@ -78,7 +82,8 @@ pub fn parse(text: Str) -> Layout {
 }
 
 spec fn Layout.is_within_limits(self) -> Bool {
-  @racks.built.sum(block => block.spaces()) <= 2_000_000
+  @spaces == @racks.built.sum(block => block.spaces())
+    and @spaces <= 2_000_000
     and max(@naming.aisles.size, @naming.levels.size) <= 10_000
     and max(@checks.nearby.bays, @checks.nearby.levels) <= 10_000
 }
@@ -147,6 +152,7 @@ fn without_comment(line: Str) -> Str {
 
 fn Layout.apply(edit self, line: Line) {
   claim if stage(line.keyword) > 0 { @naming == old @naming }
+  claim if succeeds and (old self).is_within_limits() { @is_within_limits() }
   claim if succeeds {
     every kind: Keyword {
       every place: Place {
@@ -216,11 +222,25 @@ fn read_number(word: Str) -> Size {
 }
 
 fn read_distance(word: Str) -> Distance {
-  Distance.of(read_number(word)) else fail expected("a distance of at least 1")
+  claim if read_number(word) returns number { succeeds == (1 <= number <= 10_000) }
+
+  distance = Distance.of(read_number(word)) else fail expected("a distance of at least 1")
+  if distance > max_distance {
+    fail Mistake { message: "a distance can be {max_distance.with_commas()} at most" }
+  }
+
+  distance
 }
 
 fn read_names(words: [Text]) -> List<Name> {
-  names = words.flat_map(word => naming.expand_names(word))
+  claim if succeeds { result.size <= 10_000 }
+
+  var names = List<Name>()
+  for word in words {
+    names.append(naming.expand_names(word))
+    if names.size > naming.max_names { fail naming.too_many_names() }
+  }
+
   var seen = Set<Text>()
   for name in names {
     if not seen.add(name.upper_ascii()) { fail Mistake { message: "'{name}' is named twice" } }
@@ -314,12 +334,26 @@ fn Area.blocks(self, names: Naming) -> List<Block> {
 }
 
 fn Layout.add_rack(edit self, area: Area) {
+  // One that has bays is refused just if it takes the racks over the limit.
+  claim if area.bays is not none
+      and area.blocks(old @naming) returns described
+      and not described.is_empty() {
+    succeeds == (old @spaces + described.sum(block => block.spaces()) <= 2_000_000)
+  }
+
   if area.bays is none { fail expected("the rack's bays, as in 'rack bays 1-20'") }
   blocks = area.blocks(@naming)
   if blocks.is_empty() {
     fail Mistake { message: "that bay is on the other side of the aisle" }
   }
 
+  spaces = @spaces + blocks.sum(block => block.size())
+  if spaces > max_spaces {
+    limit = "{max_spaces.with_commas()} spaces in all"
+    fail Mistake { message: "the 'rack' lines can describe {limit}, and this one takes them over" }
+  }
+
+  @spaces = Int(spaces)
   @racks.built.append(blocks)
 }
 

@@ -165,6 +165,18 @@ test "a layout that's too large is refused, with the line and the limit" {
   expect refusal("{start}rack bay 1\nnearby bays 2000000000 levels 1") == "5: {too_far}"
 }
 
+test "the largest numbers are refused at once, and overflow nothing" {
+  (line, message) = each(
+    ("aisles 1-2000000000", too_many_names),
+    ("aisles 0-{Int.max_value()}", too_many_names),
+    ("aisles {Int.max_value()}-0", too_many_names),
+    ("aisles 1\nsides 1-2000000000", too_many_names),
+    ("aisles 1-10000\nrack bays 1-{Size.largest()}", too_many_spaces),
+  )
+  expect refusal("levels 1-10000\npattern X\nrack aisle 1 bay 1\n{line}")
+    == "{3 + line.lines().size}: {message}"
+}
+
 test "racks count in full, before missing spaces and where they overlap" {
   full = "aisles 1-100\nlevels 1-10\npattern \{aisle}-\{bay:4}-\{level}\nrack bays 1-2000\n"
   expect refusal("{full}missing bays 3-2000") == "accepted"

@@ -319,6 +319,20 @@ test "a layout that's refused writes nothing" with scenarios {
   })
 }
 
+test "a layout that's too large is refused with its line, and writes nothing" with scenarios {
+  over = "the 'rack' lines can describe 2,000,000 spaces in all, and this one takes them over"
+  (aisles, rack, message) = each(
+    ("01", "bays 1-2000000000", "4: {over}"),
+    ("1-2000000000", "aisle 1 bays 1-2", "1: a line can give 10,000 names at most"),
+  )
+  with_tool(() => {
+    write_file("slip", "aisles {aisles}\nlevels A\npattern \{aisle}-\{bay}-\{level}\nrack {rack}\n")
+    expect run_command("list slip") == refusal(1, "slip:{message}")
+    expect run_command("write slip --out labels") == refusal(1, "slip:{message}")
+    expect read_file("labels/import.csv") is none
+  })
+}
+
 test "whatever fails, the folder is whole or isn't there" with scenarios {
   with_tool(() => check_all_or_nothing("write layout --out labels"))
 }

@@ -112,6 +112,12 @@ pub fn is_name(word: Str) -> Bool {
   not word.is_empty() and word.bytes.all(byte => byte.is_letter() or byte.is_digit())
 }
 
+pub const max_names = 10_000
+
+pub fn too_many_names() -> Mistake {
+  Mistake { message: "a line can give {max_names.with_commas()} names at most" }
+}
+
 // Expands one name, or a range such as 01-12, A-F or P1-P20, which may count down.
 pub fn expand_names(word: Str) -> List<Name> {
   (first, rest) = word.cut('-')
@@ -155,6 +161,9 @@ fn count_letters(first: Str, last: Str) -> List<Name>? {
 }
 
 fn count(from: Int, to: Int) -> List<Int> {
+  claim succeeds == ((to - from).abs() + 1 <= 10_000)
+
+  if (to - from).abs() >= max_names { fail too_many_names() }
   var numbers = List<Int>()
   for number in min(from, to)..=max(from, to) { numbers.push(number) }
   if from > to { numbers.reverse() }

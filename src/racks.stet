@@ -35,6 +35,13 @@ pub fn Block.covers(self, place: Place) -> Bool {
 
 pub spec fn Block.spaces(self) -> Int { @aisles.size() * @depths.size() * @levels.size() }
 
+// A line's bays can be any numbers, so this may not fit in an Int.
+pub fn Block.size(self) -> i128 {
+  claim result == @spaces()
+
+  i128(@aisles.size()) * @depths.size() * @levels.size()
+}
+
 // The place at the front and bottom of the block's first aisle, which it covers unless it's empty.
 pub spec fn Block.corner(self) -> Place {
   Place { aisle: @aisles.start, depth: @depths.start, side: @side, level: @levels.start }
