@@ -53,6 +53,20 @@ test "a crowded place's advice has just the changes that its layout leaves open"
   expect advice.ends_with("try another 'seed'") or advice.ends_with("or another 'seed'")
 }
 
+// Each of these has 200,000,000 places nearby, nearly all of them empty.
+test "a few locations far apart are quick, even with the widest 'nearby'" {
+  wide = """
+    aisles 1
+    levels 1-10000
+    pattern \{bay}-\{level}
+    nearby bays 10000 levels 10000
+    numbering per-side
+    rack side left bay 1 level 10000
+    rack side left bays 10001-10004 level 1
+    """
+  expect outcome(wide) == "1-10000 10001-1 10002-1 10003-1 10004-1"
+}
+
 const street = "aisles 1\nlevels A-B\nrack bays 1-10\n" + `pattern {bay} {level}`
 
 test "installed labels keep their numbers, and the others keep clear of them" {
