@@ -3,12 +3,11 @@ import ./board { Distance, Nearby }
 import ./checks
 import ./installed
 import ./naming { Bay, Mistake, Name, Naming, Numbering }
-import ./racks { Block, Place, Racks, Side, Span, Walk }
+import ./racks { Block, Place, Racks, Side, Span, Walk, max_spaces }
 import ./rolls
 import ./spoken { Check }
 import ./zpl
 
-const max_spaces = 2_000_000
 const max_distance = 10_000
 
 pub data Layout {

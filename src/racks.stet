@@ -62,7 +62,12 @@ fn Block.overlap(self, other: Block) -> Block? {
   }
 }
 
+// The most that a layout's racks may describe.
+pub const max_spaces = 2_000_000
+
 pub fn Block.places(self) -> List<Place> {
+  // Nothing has to list more places than a warehouse can have, and it could use up the memory.
+  require @size() <= max_spaces
   claim every place: Place { result.has(place) == @covers(place) }
   claim result.size == @spaces()
 
