@@ -80,6 +80,20 @@ fn Board.neighborhood(self, place: Place) -> List<Block> {
   ]
 }
 
+// Returns the block's places, or just its numbered ones if it's larger than the whole board, as a
+// wide `nearby` can make it. They're in the same order either way, since that affects the numbers.
+fn Board.places_to_try(self, block: Block) -> List<Place> {
+  claim result.size <= @checks.size
+  claim every place: Place {
+    if @checks.has(place) { result.has(place) == block.covers(place) }
+  }
+
+  if block.size() <= @checks.size { return block.places() }
+  @checks.keys()
+    .filter(place => block.covers(place))
+    .sorted_by(place => (place.aisle, place.depth, place.level))
+}
+
 pub data Neighbor { place: Place, check: Check }
 
 // Returns the numbered places near this one. Some are listed more than once.
@@ -96,7 +110,7 @@ pub fn Board.neighbors(self, place: Place) -> List<Neighbor> {
       and @checks.get(each.place) == each.check
   }
 
-  @neighborhood(place).flat_map(block => block.places()).filter_map(other => {
+  @neighborhood(place).flat_map(block => @places_to_try(block)).filter_map(other => {
     if other == place { return none }
     Neighbor { place: other, check: try @checks.get(other) }
   })

@@ -56,3 +56,22 @@ test "a place's neighbors are the nearby ones that have numbers" {
   board.put(Place { ..here, depth: 3 }, :two(1, 2))
   expect Set.of(board.neighbors(here)) == Set.of([Neighbor { place: across, check: :two(3, 4) }])
 }
+
+type Position = Int where 0 <= it <= 3
+
+test "a block's numbered places come in the same order, however full the board is" (
+  spots: List<(Position, Position, Side, Position)>,
+) {
+  var board = Board.new(Nearby { bays: 1, levels: 1 })
+  for (aisle, depth, side, level) in spots {
+    check = Check.three(u8(aisle), u8(depth + 4 * Int(side)), u8(level + 4))
+    _ = board.displace(Place { aisle, depth, side, level }, check)
+  }
+
+  for place, _ in board.checks {
+    for block in board.neighborhood(place) {
+      expect board.places_to_try(block).filter(each => board.checks.has(each))
+        == block.places().filter(each => board.checks.has(each))
+    }
+  }
+}
