@@ -47,12 +47,8 @@ pub proof fn a_row_fits_one_bay(
     place.side == spot.side and place.depth == spot.depth
   }
 
-  distinct_ints_print_differently(spot.depth + 1, place.depth + 1)
   if before.cell(spot, :from_front) returns was and today.cell(place, :from_front) returns now {
-    prove was[0] != '0' and now[0] != '0'
     prove if agree(was, now) { was == now }
-    prove was == signed_decimal(spot.depth + 1) and now == signed_decimal(place.depth + 1)
-    prove if label.hangs_at(place, today) { agree(was, now) }
   }
 }
 

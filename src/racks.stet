@@ -73,8 +73,6 @@ pub fn Block.places(self) -> List<Place> {
 
   var places = List<Place>()
   for aisle in @aisles.start..@aisles.end {
-    invariant places.size == (aisle - @aisles.start) * @depths.size() * @levels.size()
-
     for depth in @depths.start..@depths.end {
       invariant places.size
         == ((aisle - @aisles.start) * @depths.size() + depth - @depths.start) * @levels.size()
@@ -83,11 +81,6 @@ pub fn Block.places(self) -> List<Place> {
         invariant every p: Place {
           places.has(p) == (@covers(p) and (p.aisle, p.depth, p.level) < (aisle, depth, level))
         }
-
-        invariant places.size
-          == ((aisle - @aisles.start) * @depths.size() + depth - @depths.start) * @levels.size()
-            + level
-            - @levels.start
 
         places.push(Place { aisle, depth, side: @side, level })
       }
