@@ -1,18 +1,9 @@
 # Notes
 
 ## Open questions
-- **Should an installed label be replaced when its shelf becomes high?** After a new tunnel or a lower
-  `reach`, it stays as it is, with no arrow. The alternative is to print it again with its old number.
-- **How near is "nearby"?** The spec names only above and across the aisle. Here it's the whole bay
-  and the bay that faces it, anything in the same aisle within two bays and two levels, and the same
-  bay and level in the next aisle. A layout can change the two distances, but not below 1.
-- **What if two installed labels already clash?** They can't both keep their numbers and obey the
-  rule. The run is refused, and names each label that can't stay beside an earlier one, so that the
-  manager picks which to replace.
-- **Which printer, and which warehouse system?** The spec names neither. Rolls are ZPL for 4 by 2
-  inch labels, and the import file is CSV.
-- **Can one level of a bay hold several locations?** The spec has only aisles, bays and levels, so
-  it holds one. Describe each pallet position as a bay of its own.
+- **Should a line be allowed two names that differ only in leading zeros, as in `aisles 1 01`?** It's
+  accepted. Since 1 agrees with 01, an installed label's row can't tell those two aisles apart. The
+  alternative is to refuse them as named twice, as `a A` is.
 
 ## Rules that must always hold
 1. Every real location gets exactly one label, and a missing space or a tunnel gets none.
@@ -33,6 +24,9 @@
 ## Other rules that a user would notice
 - A bay is walked left side first, each side from the floor up. The snake doesn't turn for an aisle
   that has no locations. Labels are stuck on in that same order.
+- A level of a bay holds one location. Each pallet position has to be described as a bay of its own.
+- An installed label isn't printed again when its shelf becomes high, so it has no arrow.
+- Installed labels that clash are refused, and each that can't stay beside an earlier one is named.
 - The same layout and installed labels always give the same numbers.
 - A new check number never begins with 0. An installed one may, and 07 counts as 70 reversed.
 - Installed numbers have to have as many digits as the layout's `digits` says.
@@ -53,3 +47,5 @@
 - The names of the columns that give a label's place can be in any case, as in `Aisle`. `location` and
   `check` have to be in lower case.
 - A label gets one line of a refusal. If it has moved, that's what the line says.
+- A number that's too long to read, of about 17 digits or more, is refused with its line, but the
+  message doesn't give a limit.

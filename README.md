@@ -103,6 +103,9 @@ These are proved of the list that every output is written from, for any layout t
   that includes all those above, below and across the aisle. Every number has the layout's count of
   digits, and no new one begins with 0.
 - Each label that's declared as installed keeps its number, and no other is taken as installed.
+- Each cell that was read about an installed label's place agrees with the location that's taken to
+  have it. So a label whose row has its `side` and `from_front` is never taken to be across the aisle,
+  or in another bay along it, however the racks are renamed.
 - End to end, the rolls have each new label once, in walking order, and no installed one. No roll is
   empty, over its size or spread over two aisles.
 - Every shelf that's out of reach or over a tunnel counts as high, even in a rack that begins above
@@ -111,8 +114,10 @@ These are proved of the list that every output is written from, for any layout t
 
 It's also proved that once a layout has been read, the list is refused only for a true reason:
 - There really are no locations, or the two places that it names really have the same code.
-- Each installed label that it names really is no location's, has the wrong count of digits, is
-  declared with two numbers, or clashes with a nearby installed one.
+- Each installed label that it names really is no location's, has a cell that disagrees with its
+  location, has the wrong count of digits, is declared with two numbers, or clashes with a nearby
+  installed one. A list that was accepted is accepted again when all its own labels are declared, with
+  cells that agree.
 - It gives up on a location's number only if at least 45 nearby ones are installed or come earlier in
   the walk, or 450 with three digits. That doesn't mean that no numbering exists. The search isn't
   exhaustive. With two digits it may miss one when racks have over 20 levels or `nearby` is wide, and
@@ -120,16 +125,20 @@ It's also proved that once a layout has been read, the list is refused only for 
   nothing.
 
 A tunnel that gives its bays and begins at the floor is proved to be accepted just if there's a rack
-in or over it.
+in or over it. A layout that's accepted is proved to be within the limits on spaces, aisles, levels
+and distances. Once their numbers are read, a rack, a distance and a range of names are each proved to
+be refused for their size just if they go over the limit.
 
-The proofs begin after the text is read, and end before the files' text is put together. They're
-about runs that finish, so they don't rule out a crash, or a layout that's too large for memory. That
-each name, and the text in a pattern, has only the characters allowed is checked as it's read, on
-every run, and the proof about ZPL relies on that.
+The proofs begin after the text is read, and end before the files' text is put together. They're about
+runs that finish, so they don't rule out a crash, or running out of memory. That each name, and the
+text in a pattern, has only the characters allowed is checked as it's read, on every run, and the
+proof about ZPL relies on that.
 
 These are only tested, mostly against a plain model on generated layouts:
 - Reading the layout and the installed labels: which aisles, bays and levels a line's words name, the
-  pattern, the settings, and which other mistakes are refused.
+  pattern, the settings, and which other mistakes are refused. That includes a line whose names are
+  too many only when its words are added up.
+- Which differences in a cell are ignored, and that import.csv reads back as it was written.
 - The text of the files: that labels and import file agree with the list, that high shelves get their
   arrows, and that a rewound roll is printed backward.
 - That a label's parts fit on the stock at 203 and 300 dpi, and that a code that's too long is
@@ -140,4 +149,6 @@ These are only tested, mostly against a plain model on generated layouts:
 - That a crash, a failing disk or a second run never leaves half a folder. A run that's killed may
   leave a hidden `.partial-tree-of-NAME` beside it, which the next run to that folder removes.
 
-A million locations take about 7 seconds and under 1 GB of memory.
+Two million locations take about 11 seconds and 1.7 GB of memory to write, or 2 GB if they're all
+declared as installed. Racks that are thousands of levels up, or a `nearby` in the thousands, make
+each location much slower: 40,000 on the 10,000th level take 6 seconds.
