@@ -1,14 +1,14 @@
 # Notes
 
 ## Open questions
-- **Should a line be allowed two names that differ only in leading zeros, as in `aisles 1 01`?** It's
-  accepted. Since 1 agrees with 01, an installed label's row can't tell those two aisles apart. The
-  alternative is to refuse them as named twice, as `a A` is.
+None.
 
 ## Rules that must always hold
-1. Every real location gets exactly one label, and a missing space or a tunnel gets none.
+1. Every real location gets exactly one label, and a missing space or a tunnel gets none. With a
+   `slots` line, each slot is a location.
 2. No two locations have the same code.
-3. Nearby locations never share a check number, or have each other's digits reversed.
+3. Nearby locations never share a check number, or have each other's digits reversed. Slots on one
+   beam are nearby, and those on different beams are just when their beams are.
 4. A label that's already installed keeps its number.
 5. Labels come off the rolls in the order that they're stuck on, and a high shelf's has an arrow.
 6. The import file says just what the labels say.
@@ -19,12 +19,16 @@
 11. An import.csv is always accepted with the layout that wrote it, and every label in it keeps its
     number.
 12. A layout is refused for its size only if it's over one of the limits in README.md: 2,000,000
-    spaces, 10,000 names on a line, or a `nearby` distance of 10,000.
+    spaces, 10,000 names on a line, or a `nearby` distance of 10,000. Each slot counts as a space.
+13. Nobody steps back along a beam: in the list and on the rolls, its slots come together, in the
+    order that they're passed.
+14. A layout with no `slots` line gives the same list and files as it did before there were slots,
+    check numbers included.
 
 ## Other rules that a user would notice
 - A bay is walked left side first, each side from the floor up. The snake doesn't turn for an aisle
   that has no locations. Labels are stuck on in that same order.
-- A level of a bay holds one location. Each pallet position has to be described as a bay of its own.
+- A roll that's full ends even in the middle of a beam, whose other slots begin the next roll.
 - An installed label isn't printed again when its shelf becomes high, so it has no arrow.
 - Installed labels that clash are refused, and each that can't stay beside an earlier one is named.
 - The same layout and installed labels always give the same numbers.
@@ -32,7 +36,8 @@
 - Installed numbers have to have as many digits as the layout's `digits` says.
 - An installed code that isn't a location's, letter for letter and in the same case, is refused. One
   that's declared twice with the same number is accepted.
-- Codes that differ only in case count as the same, and so do two such names on one line.
+- Codes that differ only in case count as the same, and so do two such names on one line. So do two
+  names on one line that are all digits and differ only in leading zeros, even on the `sides` line.
 - A name has letters and digits only. A pattern may add `- _ . / : +`, and spaces, which are kept as
   they're typed, except at its ends. A tab inside one is refused.
 - `write` refuses a code of over 31 characters, whose barcode wouldn't fit on the label.
