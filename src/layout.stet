@@ -242,10 +242,16 @@ fn read_names(words: [Text]) -> List<Name> {
 
   var seen = Set<Text>()
   for name in names {
-    if not seen.add(name.upper_ascii()) { fail Mistake { message: "'{name}' is named twice" } }
+    if not seen.add(name_key(name)) { fail Mistake { message: "'{name}' is named twice" } }
   }
 
   names
+}
+
+// Names that an installed label's row couldn't tell apart have the same key.
+fn name_key(name: Str) -> Text {
+  if name.bytes.all(byte => byte.is_digit()) { return name.trim_start_chars("0") }
+  name.upper_ascii()
 }
 
 // The part of the warehouse that a line picks out. What it doesn't mention is taken whole.

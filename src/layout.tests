@@ -153,6 +153,22 @@ test "a mistake is refused with its line" {
   expect refusal("{start}rack bays 1-4\n{line}") == "5: {message}"
 }
 
+test "numbers that differ only in leading zeros are named twice" {
+  (keyword, others) =
+    each(("aisles", "levels A"), ("levels", "aisles A"), ("sides", "aisles A\nlevels A"))
+  (names, outcome) = each(
+    ("1 01", "1: '01' is named twice"),
+    ("007 7", "1: '7' is named twice"),
+    ("0 00", "1: '00' is named twice"),
+    ("8-12 08-09", "1: '08' is named twice"),
+    ("123456789012345678901 0123456789012345678901", "1: '0123456789012345678901' is named twice"),
+    ("1 10", "accepted"),
+    ("1A 01A", "accepted"),
+    ("P1 P01", "accepted"),
+  )
+  expect refusal("{keyword} {names}\n{others}\npattern X\nrack bay 1") == outcome
+}
+
 const too_many_spaces =
   "the 'rack' lines can describe 2,000,000 spaces in all, and this one takes them over"
 
