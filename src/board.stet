@@ -8,7 +8,8 @@ pub type Distance = Size where it >= 1
 // How far apart two places in one aisle can be, and still be mistaken for each other.
 pub data Nearby { bays: Distance = 2, levels: Distance = 2 }
 
-// The side never matters, so whatever is nearby on one side is nearby across the aisle too.
+// The side never matters, so whatever is nearby on one side is nearby across the aisle too. Nor
+// does the slot, so two slots are nearby just if their beams are, or if they share one.
 pub spec fn are_nearby(a: Place, b: Place, nearby: Nearby) -> Bool {
   bays_apart = (a.depth - b.depth).abs()
   levels_apart = (a.level - b.level).abs()
@@ -32,10 +33,10 @@ pub type Board {
   claim every place, _ in @checks { @extent.holds(place) }
 
 // How far the numbered places reach, so that a search for neighbors can stop there.
-type Extent { aisles: Size = 0, depths: Size = 0, levels: Size = 0 }
+type Extent { aisles: Size = 0, depths: Size = 0, levels: Size = 0, slots: Size = 0 }
 
 spec fn Extent.holds(self, place: Place) -> Bool {
-  place.aisle < @aisles and place.depth < @depths and place.level < @levels
+  place.aisle < @aisles and place.depth < @depths and place.level < @levels and place.slot < @slots
 }
 
 pub fn Board.new(nearby: Nearby) -> Board {
@@ -60,6 +61,7 @@ fn Board.neighborhood(self, place: Place) -> List<Block> {
     depths: around(place.depth, 0, @extent.depths),
     side: :left,
     levels: around(place.level, 0, @extent.levels),
+    slots: Span { start: 0, end: @extent.slots },
   }
 
   bay = Block { ..spot, levels: Span { start: 0, end: @extent.levels } }
@@ -91,7 +93,7 @@ fn Board.places_to_try(self, block: Block) -> List<Place> {
   if block.size() <= @checks.size { return block.places() }
   @checks.keys()
     .filter(place => block.covers(place))
-    .sorted_by(place => (place.aisle, place.depth, place.level))
+    .sorted_by(place => (place.aisle, place.depth, place.level, place.slot))
 }
 
 pub data Neighbor { place: Place, check: Check }
@@ -130,6 +132,7 @@ pub fn Board.put(edit self, place: Place, check: Check) {
     aisles: max(@extent.aisles, place.aisle + 1),
     depths: max(@extent.depths, place.depth + 1),
     levels: max(@extent.levels, place.level + 1),
+    slots: max(@extent.slots, place.slot + 1),
   }
 
   @checks[place] = check

@@ -1,9 +1,9 @@
 import ./racks { Place }
 
 // Draws the neighbors of a place in a full warehouse: a line for each level from the top down, and
-// a group for each aisle. Both sides have to agree.
+// a group for each aisle. Both sides, and every slot of a beam, have to agree.
 fn picture(place: Place, nearby: Nearby) -> Text {
-  var board = Board { nearby, extent: Extent { aisles: 4, depths: 7, levels: 6 } }
+  var board = Board { nearby, extent: Extent { aisles: 4, depths: 7, levels: 6, slots: 3 } }
   near = board.neighborhood(place).flat_map(block => block.places())
   var lines = List<Text>()
   for level in reverse 0..6 {
@@ -11,7 +11,12 @@ fn picture(place: Place, nearby: Nearby) -> Text {
     for aisle in 0..4 {
       for depth in 0..7 {
         is_near = near.has(Place { aisle, depth, side: :left, level })
-        expect near.has(Place { aisle, depth, side: :right, level }) == is_near
+        for side in Side.all {
+          for slot in 0..3 {
+            expect near.has(Place { aisle, depth, side, level, slot }) == is_near
+          }
+        }
+
         line.add(if is_near { "#" } else { "." })
       }
 
@@ -25,14 +30,15 @@ fn picture(place: Place, nearby: Nearby) -> Text {
 }
 
 test "nearby is the whole bay, the bays around it, and the same spot in the next aisles" {
-  expect picture(Place { aisle: 1, depth: 3, side: :left, level: 1 }, Nearby {}) == """
-    ....... ...#... ....... .......
-    ....... ...#... ....... .......
-    ....... .#####. ....... .......
-    ....... .#####. ....... .......
-    ...#... .#####. ...#... .......
-    ....... .#####. ....... .......
-    """
+  expect picture(Place { aisle: 1, depth: 3, side: :left, level: 1, slot: each(0..3) }, Nearby {})
+    == """
+      ....... ...#... ....... .......
+      ....... ...#... ....... .......
+      ....... .#####. ....... .......
+      ....... .#####. ....... .......
+      ...#... .#####. ...#... .......
+      ....... .#####. ....... .......
+      """
 }
 
 test "a corner has neighbors only inside the warehouse" {
@@ -60,12 +66,12 @@ test "a place's neighbors are the nearby ones that have numbers" {
 type Position = Int where 0 <= it <= 3
 
 test "a block's numbered places come in the same order, however full the board is" (
-  spots: List<(Position, Position, Side, Position)>,
+  spots: List<(Position, Position, Side, Position, Position)>,
 ) {
   var board = Board.new(Nearby { bays: 1, levels: 1 })
-  for (aisle, depth, side, level) in spots {
-    check = Check.three(u8(aisle), u8(depth + 4 * Int(side)), u8(level + 4))
-    _ = board.displace(Place { aisle, depth, side, level }, check)
+  for (aisle, depth, side, level, slot) in spots {
+    check = Check.three(u8(aisle + 2 * slot), u8(depth + 4 * Int(side)), u8(level + 4))
+    _ = board.displace(Place { aisle, depth, side, level, slot }, check)
   }
 
   for place, _ in board.checks {

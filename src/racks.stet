@@ -9,6 +9,7 @@ pub data Place {
   depth: Size,  // How many bays from the front. Bays that face each other have the same depth.
   side: Side,
   level: Size,
+  slot: Size = 0,  // From the left, as you face the rack. A beam that isn't divided has just one.
 }
 
 // The positions from `start` up to, but not including, `end`.
@@ -24,27 +25,43 @@ fn Span.overlap(self, other: Span) -> Span? {
 }
 
 // A box of places on one side of some aisles.
-pub data Block { aisles: Span, depths: Span, side: Side, levels: Span }
+pub data Block {
+  aisles: Span,
+  depths: Span,
+  side: Side,
+  levels: Span,
+  slots: Span = Span { start: 0, end: 1 },
+}
 
 pub fn Block.covers(self, place: Place) -> Bool {
   @aisles.has(place.aisle)
     and @depths.has(place.depth)
     and @side == place.side
     and @levels.has(place.level)
+    and @slots.has(place.slot)
 }
 
-pub spec fn Block.spaces(self) -> Int { @aisles.size() * @depths.size() * @levels.size() }
+pub spec fn Block.spaces(self) -> Int {
+  @aisles.size() * @depths.size() * @levels.size() * @slots.size()
+}
 
 // A line's bays can be any numbers, so this may not fit in an Int.
 pub fn Block.size(self) -> i128 {
   claim result == @spaces()
 
-  i128(@aisles.size()) * @depths.size() * @levels.size()
+  i128(@aisles.size()) * @depths.size() * @levels.size() * @slots.size()
 }
 
-// The place at the front and bottom of the block's first aisle, which it covers unless it's empty.
+// The first slot at the front and bottom of the block's first aisle. It's covered unless the block
+// is empty.
 pub spec fn Block.corner(self) -> Place {
-  Place { aisle: @aisles.start, depth: @depths.start, side: @side, level: @levels.start }
+  Place {
+    aisle: @aisles.start,
+    depth: @depths.start,
+    side: @side,
+    level: @levels.start,
+    slot: @slots.start,
+  }
 }
 
 fn Block.overlap(self, other: Block) -> Block? {
@@ -59,6 +76,7 @@ fn Block.overlap(self, other: Block) -> Block? {
     depths: try @depths.overlap(other.depths),
     side: @side,
     levels: try @levels.overlap(other.levels),
+    slots: try @slots.overlap(other.slots),
   }
 }
 
@@ -76,13 +94,17 @@ pub fn Block.places(self) -> List<Place> {
     for depth in @depths.start..@depths.end {
       invariant places.size
         == ((aisle - @aisles.start) * @depths.size() + depth - @depths.start) * @levels.size()
+          * @slots.size()
 
       for level in @levels.start..@levels.end {
-        invariant every p: Place {
-          places.has(p) == (@covers(p) and (p.aisle, p.depth, p.level) < (aisle, depth, level))
-        }
+        for slot in @slots.start..@slots.end {
+          invariant every p: Place {
+            places.has(p)
+              == (@covers(p) and (p.aisle, p.depth, p.level, p.slot) < (aisle, depth, level, slot))
+          }
 
-        places.push(Place { aisle, depth, side: @side, level })
+          places.push(Place { aisle, depth, side: @side, level, slot })
+        }
       }
     }
   }
@@ -133,18 +155,49 @@ fn Racks.real_places(self) -> Set<Place> {
 pub type Walk = snake | one_way
 
 // The picker goes aisle by aisle and bay by bay, the left side before the right, and from the floor
-// up.
+// up. A beam's slots are taken as they're passed.
 pub spec fn Racks.comes_before(self, a: Place, b: Place, walk: Walk) -> Bool {
   if a.aisle != b.aisle { return a.aisle < b.aisle }
   if a.depth != b.depth { return (a.depth > b.depth) == @is_walked_back(a.aisle, walk) }
   if a.side != b.side { return a.side == :left }
-  a.level < b.level
+  if a.level != b.level { return a.level < b.level }
+  if (a.side == :left) == @is_walked_back(a.aisle, walk) {
+    a.slot > b.slot
+  } else {
+    a.slot < b.slot
+  }
 }
 
 // Nobody is sent back to an aisle or a bay that they've left, or made to turn round in an aisle.
 pub proof fn no_step_is_retraced(racks: Racks, walk: Walk, a: Place, b: Place, c: Place) {
   require racks.comes_before(a, b, walk), racks.comes_before(b, c, walk), a.aisle == c.aisle
   claim b.aisle == a.aisle and min(a.depth, c.depth) <= b.depth <= max(a.depth, c.depth)
+}
+
+pub spec fn share_a_beam(a: Place, b: Place) -> Bool { Place { ..a, slot: b.slot } == b }
+
+// Nobody leaves a beam and comes back to it, or turns round along it.
+pub proof fn a_beam_is_walked_once(racks: Racks, walk: Walk, a: Place, b: Place, c: Place) {
+  require racks.comes_before(a, b, walk), racks.comes_before(b, c, walk), share_a_beam(a, c)
+  claim share_a_beam(a, b) and min(a.slot, c.slot) < b.slot < max(a.slot, c.slot)
+}
+
+// A beam's first slot is nearest the front on an aisle's left side, and nearest the back on its
+// right.
+spec fn is_nearer_the_front(a: Place, b: Place) -> Bool {
+  if a.side == :left { a.slot < b.slot } else { a.slot > b.slot }
+}
+
+// Whoever goes from `a` to `b` along a beam, and on to another bay, never changes direction.
+pub proof fn a_beam_is_walked_with_its_aisle(
+  racks: Racks,
+  walk: Walk,
+  a: Place,
+  b: Place,
+  c: Place,
+) {
+  require racks.comes_before(a, b, walk), share_a_beam(a, b), c.aisle == a.aisle, c.depth != a.depth
+  claim is_nearer_the_front(a, b) == (racks.comes_before(b, c, walk) == (b.depth < c.depth))
 }
 
 // The first aisle is walked from the front, and a snake turns after each aisle that has locations.
@@ -198,7 +251,9 @@ pub fn Racks.in_walking_order(self, walk: Walk) -> List<Place> {
   places = @real_places()
   backward = @aisles_walked_back(places, walk)
   places.keys().sorted_by(place => {
-    progress = if backward.has(place.aisle) { -place.depth } else { Int(place.depth) }
-    (place.aisle, progress, Int(place.side), place.level)
+    is_backward = backward.has(place.aisle)
+    progress = if is_backward { -place.depth } else { Int(place.depth) }
+    along_beam = if is_backward == (place.side == :left) { -place.slot } else { Int(place.slot) }
+    (place.aisle, progress, Int(place.side), place.level, along_beam)
   })
 }

@@ -41,3 +41,35 @@ test "missing spaces and tunnels are left out, and racks that overlap count once
 
   expect route(racks, :snake) == "00L0 01L1 02L0 02L1"
 }
+
+// Writes each place as its aisle, side, level and slot, as in 0R12.
+fn slot_route(racks: Racks, walk: Walk) -> Text {
+  racks.in_walking_order(walk)
+    .map(p => "{p.aisle}{if p.side == :left { "L" } else { "R" }}{p.level}{p.slot}")
+    .join(" ")
+}
+
+test "a beam's slots come in the order that they're passed, up an aisle and back down" {
+  built = both_sides(span(0, 2), span(0, 1), span(0, 1))
+    .map(block => Block { ..block, slots: span(0, 3) })
+  up = "0L00 0L01 0L02 0R02 0R01 0R00"
+  expect slot_route(Racks { built }, :snake) == "{up} 1L02 1L01 1L00 1R00 1R01 1R02"
+  expect slot_route(Racks { built }, :one_way) == "{up} 1L00 1L01 1L02 1R02 1R01 1R00"
+}
+
+test "a beam is finished before the one above it, and can lack a slot" {
+  rack = Block {
+    aisles: span(0, 1),
+    depths: span(0, 1),
+    side: :right,
+    levels: span(0, 2),
+    slots: span(0, 3),
+  }
+
+  racks = Racks {
+    built: [rack],
+    missing: [Block { ..rack, levels: span(1, 2), slots: span(1, 2) }],
+  }
+
+  expect slot_route(racks, :snake) == "0R02 0R01 0R00 0R12 0R10"
+}
