@@ -27,6 +27,7 @@ pub data LayoutError { line: Int?, message: Text }
 table Keyword | can_repeat: Bool {
   aisles      | false
   levels      | false
+  slots       | false
   sides       | false
   numbering   | false
   pattern     | false
@@ -44,12 +45,13 @@ table Keyword | can_repeat: Bool {
   installed   | true
 }
 
-// Racks and the reach refer to the names, and gaps to the racks, so the lines are read in this
-// order.
+// The pattern refers to the slots, racks and the reach to the names, and gaps to the racks, so the
+// lines are read in this order.
 table stage(keyword: Keyword) -> Int {
-  :rack or :reach     => 1
-  :missing or :tunnel => 2
-  else                => 0
+  :slots              => 0
+  :rack or :reach     => 2
+  :missing or :tunnel => 3
+  else                => 1
 }
 
 // `value` is all that follows the keyword, as it was typed, since the spaces in a code matter.
@@ -84,6 +86,7 @@ spec fn Layout.is_within_limits(self) -> Bool {
   @spaces == @racks.built.sum(block => block.spaces())
     and @spaces <= 2_000_000
     and max(@naming.aisles.size, @naming.levels.size) <= 10_000
+    and @naming.slots.size <= 10_000
     and max(@checks.nearby.bays, @checks.nearby.levels) <= 10_000
 }
 
@@ -150,7 +153,7 @@ fn without_comment(line: Str) -> Str {
 }
 
 fn Layout.apply(edit self, line: Line) {
-  claim if stage(line.keyword) > 0 { @naming == old @naming }
+  claim if stage(line.keyword) > 1 { @naming == old @naming }
   claim if succeeds and (old self).is_within_limits() { @is_within_limits() }
   claim if succeeds {
     every kind: Keyword {
@@ -167,6 +170,7 @@ fn Layout.apply(edit self, line: Line) {
   match line.keyword {
     :aisles => @naming.aisles = read_names(words)
     :levels => @naming.levels = read_names(words)
+    :slots => @naming.slots = read_names(words)
     :sides => {
       [left, right] = read_names(words) else fail expected("two names, as in 'sides L R'")
       @naming.left = left
@@ -176,7 +180,10 @@ fn Layout.apply(edit self, line: Line) {
       @naming.numbering = Numbering.all.first_where(numbering => numbering.word == value)
         else fail expected("odd-left, odd-right or per-side")
     }
-    :pattern => @naming.pattern = naming.parse_pattern(value)
+    :pattern => {
+      @naming.pattern = naming.parse_pattern(value)
+      if @naming.pattern.has(:slot) and not @naming.has_slots() { fail no_slots() }
+    }
     :walk => @walk = match value {
       "snake" => :snake
       "one-way" => :one_way
@@ -214,6 +221,10 @@ fn Layout.apply(edit self, line: Line) {
 }
 
 fn expected(what: Str) -> Mistake { Mistake { message: "expected {what}" } }
+
+fn no_slots() -> Mistake {
+  Mistake { message: "there's no 'slots' line to name the slots" }
+}
 
 fn read_number(word: Str) -> Size {
   if word.parse_digits(10) is some(digits) and Size.of(digits) is some(number) { return number }
@@ -260,6 +271,7 @@ type Area {
   side: Side? = none,
   bays: (Bay, Bay)? = none,
   levels: Span? = none,
+  slots: Span? = none,
 }
 
 spec fn Area.holds(self, place: Place, names: Naming) -> Bool {
@@ -268,6 +280,7 @@ spec fn Area.holds(self, place: Place, names: Naming) -> Bool {
     and (@side else place.side) == place.side
     and first <= names.bay(place) <= last
     and (@levels else Span { start: 0, end: names.levels.size }).has(place.level)
+    and (@slots else Span { start: 0, end: max(names.slots.size, 1) }).has(place.slot)
 }
 
 fn read_area(words: [Text], names: Naming) -> Area {
@@ -285,7 +298,14 @@ fn read_area(words: [Text], names: Naming) -> Area {
       "level" | "levels" if area.levels is none => {
         area.levels = read_span(value, names.levels, "levels")
       }
-      else => fail expected("aisle, side, bay and level once each at most, but found '{part}'")
+      "slot" | "slots" if area.slots is none => {
+        if not names.has_slots() { fail no_slots() }
+        area.slots = read_span(value, names.slots, "slots")
+      }
+      else => {
+        parts = if names.has_slots() { "bay, level and slot" } else { "bay and level" }
+        fail expected("aisle, side, {parts} once each at most, but found '{part}'")
+      }
     }
   }
 
@@ -332,6 +352,7 @@ fn Area.blocks(self, names: Naming) -> List<Block> {
       depths,
       side,
       levels: @levels else Span { start: 0, end: names.levels.size },
+      slots: @slots else Span { start: 0, end: max(names.slots.size, 1) },
     })
   }
 
@@ -377,11 +398,20 @@ fn Layout.add_missing(edit self, area: Area) {
 }
 
 fn Layout.add_tunnel(edit self, area: Area) {
-  // One that gives its bays and begins at the floor is refused just if those bays have no rack.
-  claim if area.bays is not none and area.levels is some(levels) and levels.has(0) {
+  // One that gives slots is refused. Any other that gives its bays and begins at the floor is
+  // refused just if those bays have no rack.
+  claim if area.slots is not none { fails }
+  claim if area.slots is none
+      and area.bays is not none
+      and area.levels is some(levels)
+      and levels.has(0) {
     succeeds == any place: Place {
       (old self).is_marked(:rack, place) and area.holds(Place { ..place, level: 0 }, @naming)
     }
+  }
+
+  if area.slots is not none {
+    fail Mistake { message: "a tunnel takes whole beams, so it can't give slots" }
   }
 
   if area.bays is none or area.levels?.start != 0 {

@@ -145,6 +145,9 @@ test "a mistake is refused with its line" {
       "missing bay 1 bay 2",
       "expected aisle, side, bay and level once each at most, but found 'bay'",
     ),
+    ("rack bay 5 slot 1", "there's no 'slots' line to name the slots"),
+    ("missing slots 1-2", "there's no 'slots' line to name the slots"),
+    ("tunnel bay 1 level A slot 1", "there's no 'slots' line to name the slots"),
     ("missing bay 5", "there's no rack there"),
     ("tunnel bay 5 level A", "there's no rack there"),
     ("tunnel bay 1", "expected a tunnel's bays, and its levels from the floor up"),
@@ -154,8 +157,12 @@ test "a mistake is refused with its line" {
 }
 
 test "numbers that differ only in leading zeros are named twice" {
-  (keyword, others) =
-    each(("aisles", "levels A"), ("levels", "aisles A"), ("sides", "aisles A\nlevels A"))
+  (keyword, others) = each(
+    ("aisles", "levels A"),
+    ("levels", "aisles A"),
+    ("slots", "aisles A\nlevels A"),
+    ("sides", "aisles A\nlevels A"),
+  )
   (names, outcome) = each(
     ("1 01", "1: '01' is named twice"),
     ("007 7", "1: '7' is named twice"),
@@ -213,7 +220,8 @@ test "racks are refused just if they're over the limit, at the line that takes t
 }
 
 test "names are refused just if their line gives over 10,000, however they're written" {
-  (keyword, other) = each(("aisles", "levels"), ("levels", "aisles"))
+  (keyword, other) =
+    each(("aisles", "levels X"), ("levels", "aisles X"), ("slots", "aisles X\nlevels X"))
   over = each(0, 1)
   names = each(
     "1-{10_000 + over}",
@@ -222,7 +230,7 @@ test "names are refused just if their line gives over 10,000, however they're wr
     "1-{9974 + over} A-Z",
     "1-{9999 + over} Dock",
   )
-  expect refusal("{other} X\n{keyword} {names}\npattern X\nrack bay 1")
+  expect refusal("pattern X\n{keyword} {names}\n{other}\nrack bay 1")
     == if over == 0 { "accepted" } else { "2: {too_many_names}" }
 }
 
@@ -246,4 +254,55 @@ test "an unknown keyword, or a line that's left out, is refused" {
   expect refusal("{start}shelf 4").starts_with("4: 'shelf' isn't one of: aisles, levels, ")
   expect refusal(start) == "0: there's no 'rack' line"
   expect refusal("") == "0: there's no 'aisles' line"
+}
+
+// The `slots` line comes after those that refer to it.
+fn with_slots(lines: Str) -> Text {
+  "aisles 1\nlevels A-B\npattern \{bay}\{level}\{slot}\n{lines}\nslots L M R"
+}
+
+fn slot_codes(lines: Str) -> Text {
+  layout = parse(with_slots(lines))
+  layout.racks.in_walking_order(layout.walk).map(place => layout.naming.code(place)).join(" ")
+}
+
+test "a rack or a missing space takes the slots that it gives, or else all of them" {
+  expect slot_codes("rack bays 1-2 level A") == "1AL 1AM 1AR 2AR 2AM 2AL"
+  expect slot_codes("rack bay 1 slots M-L\nrack bay 2 level B slot R") == "1AL 1AM 1BL 1BM 2BR"
+  expect slot_codes("rack bay 1\nmissing slot M") == "1AL 1AR 1BL 1BR"
+  expect slot_codes("rack bay 1\nmissing level B") == "1AL 1AM 1AR"
+}
+
+test "a tunnel takes whole beams, however short they are" {
+  expect slot_codes("rack bay 1\nrack bay 3 slot R\ntunnel bay 1 level A\ntunnel bay 3 level A")
+    == "1BL 1BM 1BR 3BR"
+}
+
+test "a mistake about slots is refused with its line" {
+  (line, message) = each(
+    ("tunnel bay 1 level A slot L", "a tunnel takes whole beams, so it can't give slots"),
+    ("tunnel bay 1 level A slots L-R", "a tunnel takes whole beams, so it can't give slots"),
+    ("rack bay 1 slot 1", "'1' isn't on the 'slots' line"),
+    ("missing slot R", "there's no rack there"),
+    (
+      "missing slot L slot M",
+      "expected aisle, side, bay, level and slot once each at most, but found 'slot'",
+    ),
+  )
+  expect refusal(with_slots("rack bays 1-4 slots L-M\n{line}")) == "5: {message}"
+  expect refusal(with_slots("rack bay 1\nslots 1-2")) == "6: 'slots' is already on line 5"
+}
+
+test "a pattern can't have a slot unless the slots are named" {
+  expect refusal("aisles 1\nlevels A\npattern \{bay}\{slot}\nrack bay 1")
+    == "3: there's no 'slots' line to name the slots"
+}
+
+test "each slot counts as a space" {
+  site = "aisles 1-100\nlevels 1-10\nslots 1-3\npattern \{aisle}-\{bay:2}-\{level}-\{slot}\n"
+  expect refusal("{site}rack bays 1-667\nmissing bays 3-667") == "5: {too_many_spaces}"
+  expect refusal("{site}rack bays 1-666\nrack bay 667 slots 1-2") == "accepted"
+
+  widest = "aisles 1-10000\nlevels 1-10000\nslots 1-10000\npattern X\n"
+  expect refusal("{widest}rack bays 1-{Size.largest()}") == "5: {too_many_spaces}"
 }

@@ -1,5 +1,5 @@
-// What the client calls each place: the names of aisles and levels, the numbers of bays, and the
-// pattern that joins them into a code.
+// What the client calls each place: the names of aisles, levels and slots, the numbers of bays, and
+// the pattern that joins them into a code.
 import ./racks { Place, Side, Span }
 
 // Either the two sides of an aisle take turns, as houses in a street do, or each counts from 1.
@@ -38,16 +38,19 @@ pub fn Numbering.depths(self, side: Side, first: Bay, last: Bay) -> Span {
 
 pub type Name = Text where is_name(it)
 pub type Literal = Text where is_code_text(it)
-pub type Piece = literal(Literal) | aisle | side | bay(width: Int) | level
+pub type Piece = literal(Literal) | aisle | side | bay(width: Int) | level | slot
 
 pub data Naming {
-  aisles: List<Name>,  // In the order that they stand in.
-  levels: List<Name>,  // From the floor up.
+  aisles: List<Name>,      // In the order that they stand in.
+  levels: List<Name>,      // From the floor up.
+  slots: List<Name> = [],  // From the left, as you face the rack. None if beams aren't divided.
   left: Name = "L",
   right: Name = "R",
   numbering: Numbering = :odd_left,
   pattern: List<Piece>,
 }
+
+pub fn Naming.has_slots(self) -> Bool { not @slots.is_empty() }
 
 // The pattern, with this place's names in its fields.
 pub spec fn Naming.spelling(self, place: Place) -> [u8] {
@@ -64,6 +67,7 @@ spec fn Naming.piece_spelling(self, piece: Piece, place: Place) -> [u8] {
     }
     :bay(width) => zero_padded(@numbering.bay(place.side, place.depth), width)
     :level => if @levels.get(place.level) is some(name) { name.bytes } else { [] }
+    :slot => if @slots.get(place.slot) is some(name) { name.bytes } else { [] }
   }
 }
 
@@ -79,6 +83,7 @@ pub fn Naming.code(self, place: Place) -> Text {
       :side => code.add(if place.side == :left { @left } else { @right })
       :bay(width) => code.add(@bay(place).zero_pad(width))
       :level => code.add(@levels[place.level])
+      :slot => code.add(@slots[place.slot])
     }
   }
 
@@ -102,7 +107,9 @@ pub fn Naming.cell(self, place: Place, column: Column) -> Text {
 
 // Says where a place is without using its code, which may be what's wrong.
 pub fn Naming.describe(self, place: Place) -> Text {
-  "aisle {@aisles[place.aisle]} {place.side.name} bay {@bay(place)} level {@levels[place.level]}"
+  bay = "aisle {@aisles[place.aisle]} {place.side.name} bay {@bay(place)}"
+  beam = "{bay} level {@levels[place.level]}"
+  if @has_slots() { "{beam} slot {@slots[place.slot]}" } else { beam }
 }
 
 // A mistake in what the manager wrote.
@@ -199,10 +206,11 @@ fn parse_field(field: Str) -> Piece {
     ("aisle", none) => :aisle
     ("side", none) => :side
     ("level", none) => :level
+    ("slot", none) => :slot
     ("bay", none) => :bay(1)
     ("bay", some(digit)) if digit.to_int() is some(width) and 1 <= width <= 9 => :bay(width)
     else => fail Mistake {
-      message: "\{{field}} isn't \{aisle}, \{side}, \{level}, \{bay}, or \{bay:1} to \{bay:9}",
+      message: "\{{field}} isn't \{aisle}, \{side}, \{level}, \{slot}, \{bay}, or \{bay:1} to \{bay:9}",
     }
   }
 }

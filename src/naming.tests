@@ -35,7 +35,17 @@ test "a pattern makes a code" {
 }
 
 test "a pattern with an unknown field or a printer's command is refused" {
-  pattern = each(`{row}`, `{aisle`, `{aisle}}`, `{bay:0}`, `{level:2}`, `^XZ{bay}`, `>{bay}`, `é`)
+  pattern = each(
+    `{row}`,
+    `{aisle`,
+    `{aisle}}`,
+    `{bay:0}`,
+    `{level:2}`,
+    `{slot:2}`,
+    `^XZ{bay}`,
+    `>{bay}`,
+    `é`,
+  )
   expect parse_pattern(pattern) fails Mistake { .. }
 }
 

@@ -98,3 +98,24 @@ test "a layout with nothing left is refused" {
   expect outcome("aisles 1\nlevels A\npattern X\nrack bay 1\nmissing aisle 1")
     == "the missing spaces and tunnels leave no locations"
 }
+
+test "a pattern that leaves out the slot is refused, and the refusal gives the slots" {
+  expect outcome("aisles 1\nlevels A\nslots L R\nrack bay 1\n" + `pattern {bay}{level}`)
+    == "aisle 1 left bay 1 level A slot L and aisle 1 left bay 1 level A slot R would both be 1A: "
+      + "change the pattern"
+}
+
+test "installed slots are too near just if their beams are, whichever slots they are" {
+  beams =
+    "aisles 01\nlevels A\nslots 1-3\nrack bays 1-8\n" + `pattern {aisle}-{bay:2}-{level}-{slot}`
+  (bay, first, second) = (each(1..=8), each(1..=3), each(1..=3))
+  (one, other) = ("01-01-A-{first}", "01-0{bay}-A-{second}")
+  said = outcome("{beams}\ninstalled {one} 47\ninstalled {other} 74")
+  if one == other {
+    expect said == "installed label {other} (74) is also declared with 47"
+  } else if bay <= 6 {
+    expect said.starts_with("installed label {other} (74) is too near {one} (47): ")
+  } else {
+    expect said.starts_with("01-01-A-1 01-01-A-2 01-01-A-3 01-02-A-3 ")
+  }
+}
