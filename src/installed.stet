@@ -176,7 +176,7 @@ pub data BadFile { message: Text }
 
 // Reads the columns `location` and `check`, and any that say where a label hangs, so an earlier
 // run's import file will do as it is.
-pub fn parse(text: Str) -> List<Label> {
+pub fn parse(text: Str, naming: Naming) -> List<Label> {
   var labels = List<Label>()
   var rows = csv.named_reader(text, ',') catch e { fail BadFile { message: "{e}" } }
   rows.rename_columns(name => name.trim()) catch e { fail BadFile { message: "{e}" } }
@@ -185,7 +185,11 @@ pub fn parse(text: Str) -> List<Label> {
   }
 
   // If `Aisle` were skipped as an unknown column, its labels would be taken on trust.
-  columns = rows.names.map(name => Column.from_name(name.lower_ascii()))
+  columns = rows.names.map(name => {
+    column = try Column.from_name(name.lower_ascii())
+    if naming.has_column(column) { column } else { none }
+  })
+
   while rows.next() catch e { fail BadFile { message: "{e}" } } {
     code = (rows.get("location") else panic("the header has this column")).trim()
     digits = (rows.get("check") else panic("the header has this column")).trim()

@@ -1,3 +1,5 @@
+import ./naming { Name, Naming }
+
 test agree {
   "left", "left"                                   => true
   "LEFT", "left"                                   => true
@@ -16,8 +18,8 @@ test agree {
   "123456789012345678902", "123456789012345678901" => false
 }
 
-fn whereabouts(text: Str) -> List<Text> {
-  parse(text).map(label => {
+fn whereabouts(text: Str, slots: List<Name> = []) -> List<Text> {
+  parse(text, Naming { aisles: [], levels: [], slots, pattern: [] }).map(label => {
     label.whereabouts.map(cell => "{cell.column.name}={cell.text}").join(" ")
   })
 }
@@ -34,4 +36,10 @@ test "a row says where its label hangs in any of five columns, and a blank cell 
 
 test "the name of such a column can be in any case" {
   expect whereabouts("location,check, Aisle ,BAY,bay\nX,12,1,2,3") == ["aisle=1 bay=2 bay=3"]
+}
+
+test "a row's slot counts only if the layout has slots" {
+  text = "location,check,level,Slot\nX,12,A, 01 \nY,34,B,"
+  expect whereabouts(text, ["1", "2"]) == ["level=A slot=01", "level=B"]
+  expect whereabouts(text) == ["level=A", "level=B"]
 }

@@ -52,7 +52,7 @@ fn read_layout(file: cli.File, installed_files: [cli.File]) -> Layout {
   }
 
   for each in installed_files {
-    labels = installed.parse(read(each)) catch installed.BadFile { message } {
+    labels = installed.parse(read(each), warehouse.naming) catch installed.BadFile { message } {
       fail Failure.refused("{each}: {message}")
     }
 

@@ -261,6 +261,97 @@ test "each label that has moved gets one line, among the other problems" with sc
   })
 }
 
+test "list gives each slot a row, in the order that they're passed" with scenarios {
+  beams = """
+    aisles 01-02
+    levels A-B
+    slots 1-3
+    pattern \{aisle}-\{bay:2}-\{level}-\{slot}
+    rack aisle 01 bays 1-2
+    missing aisle 01 bay 1 level B slot 2
+    rack aisle 02 bays 1-4 level A slots 1-2
+    """
+  expected = """
+    sequence  location   check  aisle  side   bay  level  slot  label
+    1         01-01-A-1  12     01     left   1    A      1     installed
+    2         01-01-A-2  34     01     left   1    A      2     installed
+    3         01-01-A-3  56     01     left   1    A      3     installed
+    4         01-01-B-1  78     01     left   1    B      1     installed
+    5         01-01-B-3  13     01     left   1    B      3     installed
+    6         01-02-A-3  68     01     right  2    A      3     installed
+    7         01-02-A-2  57     01     right  2    A      2     installed
+    8         01-02-A-1  24     01     right  2    A      1     installed
+    9         01-02-B-3  58     01     right  2    B      3     installed
+    10        01-02-B-2  23     01     right  2    B      2     installed
+    11        01-02-B-1  14     01     right  2    B      1     installed
+    12        02-03-A-2  16     02     left   3    A      2     installed
+    13        02-03-A-1  48     02     left   3    A      1     installed
+    14        02-04-A-1  25     02     right  4    A      1     installed
+    15        02-04-A-2  38     02     right  4    A      2     installed
+    16        02-01-A-2  15     02     left   1    A      2     installed
+    17        02-01-A-1  67     02     left   1    A      1     installed
+    18        02-02-A-1  26     02     right  2    A      1     installed
+    19        02-02-A-2  37     02     right  2    A      2     installed
+
+    """
+  old = expected.lines().map(line => line.words().list()[1..3].join(",")).join("\n")
+  with_tool(() => {
+    write_file("layout", beams)
+    write_file("old", old)
+    expect run_command("list layout --installed old") == CommandResult { stdout: expected }
+  })
+}
+
+test "both tables have a slot after the level, and a beam may gain slots" with scenarios {
+  start = """
+    aisles 01
+    levels A-C
+    slots L M R
+    pattern \{aisle}-\{bay:2}-\{level}-\{slot}
+    rack bays 1-4
+    tunnel bays 3-4 levels A-B
+    roll 20
+    digits 3
+    """
+  with_tool(() => {
+    write_file("layout", "{start}\nrack bays 5-6 slots L-M\nmissing bay 1 slot R")
+    expect run_command("write layout --out first") == CommandResult {
+      stdout: "33 locations: 33 new labels on 2 rolls, and 0 already installed\n",
+    }
+
+    expect read_file("first/import.csv")?.lines().first()
+      == "sequence,location,check,aisle,side,bay,level,slot,label,from_front"
+    expect read_file("first/rolls.csv")?.lines().first()
+      == "roll,position,location,check,aisle,side,bay,level,slot,stick_on,arrow"
+
+    write_file("layout", "{start}\nrack bays 5-6")
+    expect run_command("write layout --installed first/import.csv --out second") == CommandResult {
+      stdout: "42 locations: 9 new labels on 1 roll, and 33 already installed\n",
+    }
+  })
+}
+
+test "a label whose code now names another slot is refused" with scenarios {
+  both = "slot 2 in its file, but slot 1 in the layout"
+  with_tool(() => {
+    write_file(
+      "layout",
+      "aisles 01\nlevels 1-2\nslots 1-2\nrack bays 1-2\n"
+        + `pattern {aisle}-{bay:2}-{slot}-{level}`,
+    )
+    write_file("old", "location,check,Slot\n01-01-1-1,35,01\n01-01-1-2,47,2\n")
+    expect run_command("list layout --installed old")
+      == refusal(1, "installed label 01-01-1-2 (47) has {both}: {ways_out}")
+  })
+}
+
+test "with no slots line, a file's slot column is ignored" with scenarios {
+  with_tool(() => {
+    write_file("old", "location,check,slot\nW-01-02-A,56,7\n")
+    expect run_command("list layout --installed old").stdout.count("installed") == 1
+  })
+}
+
 test "the roll sheet says where each new label goes" with scenarios {
   expected = """
     roll,position,location,check,aisle,side,bay,level,stick_on,arrow

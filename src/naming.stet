@@ -93,7 +93,9 @@ pub fn Naming.code(self, place: Place) -> Text {
 pub fn Naming.bay(self, place: Place) -> Int { @numbering.bay(place.side, place.depth) }
 
 // The columns of the import file that say where a location is.
-pub type Column = aisle | side | bay | level | from_front
+pub type Column = aisle | side | bay | level | slot | from_front
+
+pub fn Naming.has_column(self, column: Column) -> Bool { column != :slot or @has_slots() }
 
 pub fn Naming.cell(self, place: Place, column: Column) -> Text {
   match column {
@@ -101,6 +103,7 @@ pub fn Naming.cell(self, place: Place, column: Column) -> Text {
     :side => place.side.name
     :bay => "{@bay(place)}"
     :level => @levels[place.level]
+    :slot => @slots[place.slot]
     :from_front => "{place.depth + 1}"
   }
 }

@@ -6,11 +6,15 @@ import ./naming { Column, Naming }
 import ./plan { Location }
 import ./rolls { Roll }
 
-const location_columns: List<Text> = ["location", "check", "aisle", "side", "bay", "level"]
+fn location_columns(naming: Naming) -> List<Text> {
+  var columns: List<Text> = ["location", "check", "aisle", "side", "bay", "level"]
+  if naming.has_column(:slot) { columns.push(Column.slot.name) }
+  columns
+}
 
 fn location_cells(location: Location, naming: Naming) -> List<Text> {
   place = location.place
-  [
+  var cells: List<Text> = [
     location.code,
     location.check.spelled(),
     naming.cell(place, :aisle),
@@ -18,11 +22,13 @@ fn location_cells(location: Location, naming: Naming) -> List<Text> {
     naming.cell(place, :bay),
     naming.cell(place, :level),
   ]
+  if naming.has_column(:slot) { cells.push(naming.cell(place, :slot)) }
+  cells
 }
 
 fn location_rows(locations: [Location], naming: Naming) -> List<List<Text>> {
   var rows = List<List<Text>>()
-  rows.push(["sequence"] + location_columns + ["label"])
+  rows.push(["sequence"] + location_columns(naming) + ["label"])
   for at, location in locations {
     label: Text = if location.is_installed { "installed" } else { "new" }
     rows.push(["{at + 1}"] + location_cells(location, naming) + [label])
@@ -51,7 +57,7 @@ pub fn import_file(locations: [Location], naming: Naming) -> Text {
 // Tells the crew where each label goes. A print shop can work from this too.
 pub fn roll_sheet(all: [Roll], layout: Layout) -> Text {
   var rows = List<List<Text>>()
-  rows.push(["roll", "position"] + location_columns + ["stick_on", "arrow"])
+  rows.push(["roll", "position"] + location_columns(layout.naming) + ["stick_on", "arrow"])
   for index, roll in all {
     for at, label in roll.labels {
       is_high = rolls.is_high(label.place, layout.racks, layout.rolls)
