@@ -49,8 +49,12 @@ fn label(location: Location, footer: Str, layout: Layout) -> Text {
   is_high = rolls.is_high(location.place, layout.racks, layout.rolls)
   if is_high {
     pen.up_arrow(x: margin, y: 240)
-    level = layout.naming.levels[location.place.level]
-    pen.text("LEVEL {level}", x: 150, y: 270, width: 360, height: 70)
+    var shelf = "LEVEL {layout.naming.levels[location.place.level]}"
+    if layout.naming.has_slots() {
+      shelf.add(" SLOT {layout.naming.slots[location.place.slot]}")
+    }
+
+    pen.text(shelf, x: 150, y: 270, width: 360, height: 70)
   }
 
   mount = if is_high { "upright" } else { "beam" }

@@ -31,6 +31,13 @@ test "a label that's in reach has no arrow" {
   expect not label.contains("^GD") and label.contains("on beam")
 }
 
+test "a high slot's label says which slot it's for, and one in reach doesn't" {
+  slots = "pattern \{level}\{slot}\nslots 1-3\nrack bay 1 slot 2"
+  expect first_roll("{slots} level C")
+    .contains("^FO150,270^A0N,70,29^FB360,1,0,C^FDLEVEL C SLOT 2^FS")
+  expect not first_roll("{slots} level B").contains("SLOT")
+}
+
 test "a roll that's rewound is printed last label first" {
   direct = first_roll("{pattern}rack bay 1").split_text("^XZ\n").filter(each => each != "")
   rewound =
