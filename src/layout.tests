@@ -213,7 +213,8 @@ test "racks are refused just if they're over the limit, at the line that takes t
   over = each(0, 1)
   room = 2_000_000 - warehouse.spaces() + over
   last_bay = if warehouse.numbering == :per_side { room } else { 2 * room }
-  text = "rack aisle 1 side left level 1 bays 1-{last_bay}\n{warehouse.layout()}"
+  slot = if warehouse.slots is none { "" } else { " slot 1" }
+  text = "rack aisle 1 side left level 1{slot} bays 1-{last_bay}\n{warehouse.layout()}"
   last_rack =
     text.lines().find_last_where(line => line.starts_with("rack")) else panic("it has one")
   expect refusal(text) == if over == 0 { "accepted" } else { "{last_rack + 1}: {too_many_spaces}" }

@@ -463,7 +463,8 @@ fn csv_rows(path: Str) -> List<List<Text>> {
 
 fn spot_cells(warehouse: Warehouse, spot: Spot, check: Str) -> Text {
   side = if spot.is_left { "left" } else { "right" }
-  "{warehouse.code(spot)},{check},{spot.aisle},{side},{spot.bay},{spot.level}"
+  slot = if warehouse.slots is none { "" } else { ",{spot.slot}" }
+  "{warehouse.code(spot)},{check},{spot.aisle},{side},{spot.bay},{spot.level}{slot}"
 }
 
 // Compares a run's import file with the model, and returns each code's check number.
@@ -495,8 +496,9 @@ fn check_label(label: Str, warehouse: Warehouse, spot: Spot, check: Str, positio
   expect label.starts_with("^XA{size}")
   expect label.contains("^GD") == warehouse.has_arrow(spot)
   code = warehouse.code(spot)
+  slot = if warehouse.slots is none { "" } else { " SLOT {spot.slot}" }
   mount = if warehouse.has_arrow(spot) {
-    "LEVEL {spot.level}|{position}, on upright"
+    "LEVEL {spot.level}{slot}|{position}, on upright"
   } else {
     "{position}, on beam"
   }
@@ -568,9 +570,10 @@ test "every file matches the model, before and after some labels are installed" 
 // Generated warehouses tend to be small, so this one is as full as the model allows. Its last bays
 // begin above a tunnel.
 fn full_warehouse(numbering: model.Numbering) -> Warehouse {
-  low = Area { aisles: none, is_left: none, bays: (1, 7), levels: none }
+  low = Area { aisles: none, is_left: none, bays: (1, 7), levels: none, slots: none }
   Warehouse {
     aisles: 4,
+    slots: none,
     racks: [low, Area { ..low, bays: (8, 9), levels: (2, 4) }],
     gaps: [
       :tunnel(Area { ..low, bays: (7, 9) }, 1),
@@ -594,6 +597,14 @@ test "every file matches the model in a full warehouse, with each way of numberi
   set_time_limit(120s)
   warehouse = full_warehouse(each(model.Numbering.all))
   check_two_runs(Warehouse { ..warehouse, nearby: each((3, 1), (1, 3)) }, 2)
+}
+
+test "every file matches the model in a full warehouse that has slots" with scenarios {
+  set_time_limit(120s)
+  full = full_warehouse(each(model.Numbering.all))
+  column = Area { aisles: none, is_left: none, bays: (3, 4), levels: none, slots: (2, 2) }
+  warehouse = Warehouse { ..full, slots: each(2, 3), gaps: full.gaps + [:missing(column)] }
+  check_two_runs(warehouse.without_slips(), 2)
 }
 
 // The labels of `before` are on the racks. Each can stay just if `after` gives its code to the spot

@@ -19,12 +19,14 @@ pub data Area {
   is_left: Bool?,
   bays: (BayNumber, BayNumber),
   levels: (Count, Count)?,
+  slots: (Count, Count)?,
 }
 
 pub type Gap = missing(Area) | tunnel(Area, top: Count)
 
 pub data Warehouse {
   aisles: Count,
+  slots: Count?,
   racks: List<Area>,
   gaps: List<Gap>,
   numbering: Numbering,
@@ -40,8 +42,9 @@ pub data Warehouse {
   is_rewound: Bool,
 } where racks.size >= 1
 
-// `column` counts the bays from the front, whatever their numbers are.
-pub data Spot { aisle: Int, is_left: Bool, bay: Int, column: Int, level: Int }
+// `column` counts the bays from the front, whatever their numbers are. With no `slots` line,
+// `slot` is 1.
+pub data Spot { aisle: Int, is_left: Bool, bay: Int, column: Int, level: Int, slot: Int }
 
 pub fn Warehouse.code(self, spot: Spot) -> Text {
   (left, right) = if @has_own_side_names { ("N", "S") } else { ("L", "R") }
@@ -51,7 +54,8 @@ pub fn Warehouse.code(self, spot: Spot) -> Text {
     :level_first => (spot.level, spot.bay, spot.aisle)
   }
 
-  "{first}{if spot.is_left { left } else { right }}-{middle.zero_pad(2)}-{last}"
+  beam = "{first}{if spot.is_left { left } else { right }}-{middle.zero_pad(2)}-{last}"
+  if @slots is none { beam } else { "{beam}-{spot.slot}" }
 }
 
 fn is_between(number: Int, one: Int, other: Int) -> Bool {
@@ -59,27 +63,34 @@ fn is_between(number: Int, one: Int, other: Int) -> Bool {
 }
 
 fn Area.has(self, spot: Spot) -> Bool {
-  (aisles, levels) = (@aisles else (1, 4), @levels else (1, 4))
+  (aisles, levels, slots) = (@aisles else (1, 4), @levels else (1, 4), @slots else (1, 4))
   is_between(spot.aisle, aisles.0, aisles.1)
     and (@is_left else spot.is_left) == spot.is_left
     and is_between(spot.bay, @bays.0, @bays.1)
     and is_between(spot.level, levels.0, levels.1)
+    and is_between(spot.slot, slots.0, slots.1)
 }
 
 fn range(part: Str, one: Int, other: Int) -> Text {
   if one == other { " {part} {one}" } else { " {part}s {one}-{other}" }
 }
 
-// An aisle past the last one is written as the last one.
-fn Area.within_aisles(self, last: Count) -> Area {
-  (one, other) = @aisles else return self
-  Area { ..self, aisles: (min(one, last), min(other, last)) }
+fn up_to(ends: (Count, Count)?, count: Count?) -> (Count, Count)? {
+  (one, other) = try ends
+  last = try count
+  (min(one, last), min(other, last))
+}
+
+// An aisle or a slot past the last one is written as the last one.
+fn Area.within(self, warehouse: Warehouse) -> Area {
+  Area { ..self, aisles: up_to(@aisles, warehouse.aisles), slots: up_to(@slots, warehouse.slots) }
 }
 
 fn Area.words(self) -> Text {
   var words = range("bay", @bays.0, @bays.1)
   if @aisles is some((one, other)) { words.add(range("aisle", one, other)) }
   if @levels is some((one, other)) { words.add(range("level", one, other)) }
+  if @slots is some((one, other)) { words.add(range("slot", one, other)) }
   if @is_left is some(is_left) {
     words.add(if is_left { " side left" } else { " side right" })
   }
@@ -90,12 +101,13 @@ fn Area.words(self) -> Text {
 fn Gap.area(self) -> Area {
   match self {
     :missing(area) => area
-    :tunnel(area, top) => Area { ..area, levels: (1, top) }
+    :tunnel(area, top) => Area { ..area, levels: (1, top), slots: none }
   }
 }
 
-// Returns the spots of a bay and the one across from it, whether or not they have a rack.
-fn Warehouse.spots_in(self, aisle: Int, column: Int) -> List<Spot> {
+// Returns the spots of a bay and the one across from it, whether or not they have a rack. Going
+// up an aisle, a picker passes slots 1, 2, 3 on the left, and 3, 2, 1 on the right.
+fn Warehouse.spots_in(self, aisle: Int, column: Int, is_going_up: Bool = true) -> List<Spot> {
   var spots = List<Spot>()
   for is_left in [true, false] {
     is_odd = is_left == (@numbering == :odd_left)
@@ -107,7 +119,14 @@ fn Warehouse.spots_in(self, aisle: Int, column: Int) -> List<Spot> {
       2 * column
     }
 
-    for level in 1..=4 { spots.push(Spot { aisle, is_left, bay, column, level }) }
+    var slots = List.filled_by(@slots else 1, at => at + 1)
+    if not is_left { slots.reverse() }
+    if not is_going_up { slots.reverse() }
+    for level in 1..=4 {
+      for slot in slots {
+        spots.push(Spot { aisle, is_left, bay, column, level, slot })
+      }
+    }
   }
 
   spots
@@ -128,31 +147,38 @@ fn Gap.affects(self, spot: Spot) -> Bool {
 }
 
 // The program refuses a rack whose bay is on the other side, and a gap that affects no rack. Those
-// have their own tests.
+// have their own tests, as do slots that are too crowded for two digits.
 pub fn Warehouse.without_slips(self) -> Warehouse {
   spots = @all_spots()
   racks = @racks.map(rack => {
-    area = rack.within_aisles(@aisles)
+    area = rack.within(self)
     if spots.any(spot => area.has(spot)) { area } else { Area { ..area, is_left: none } }
   })
 
   built = spots.filter(spot => racks.any(rack => rack.has(spot)))
   gaps = @gaps.map(gap => match gap {
-    :missing(area) => Gap.missing(area.within_aisles(@aisles))
-    :tunnel(area, top) => Gap.tunnel(area.within_aisles(@aisles), top)
+    :missing(area) => Gap.missing(area.within(self))
+    :tunnel(area, top) => Gap.tunnel(area.within(self), top)
   })
 
-  Warehouse { ..self, racks, gaps: gaps.filter(gap => built.any(spot => gap.affects(spot))) }
+  is_crowded = (@slots else 1) > if @nearby is none { 2 } else { 1 }
+  Warehouse {
+    ..self,
+    has_three_digits: @has_three_digits or is_crowded,
+    racks,
+    gaps: gaps.filter(gap => built.any(spot => gap.affects(spot))),
+  }
 }
 
 pub fn Warehouse.layout(self) -> Text {
   var lines: List<Text> = [
     "aisles 1-{@aisles}",
     "levels 1-4",
-    "pattern {@pattern.text}",
+    "pattern {@pattern.text}{if @slots is none { "" } else { `-{slot}` }}",
     "roll {@roll_size}",
     "seed {@seed}",
   ]
+  if @slots is some(count) { lines.push("slots 1-{count}") }
   for rack in @racks { lines.push("rack{rack.words()}") }
   for gap in @gaps {
     lines.push("{if gap is :missing(_) { "missing" } else { "tunnel" }}{gap.area().words()}")
@@ -199,7 +225,7 @@ pub fn Warehouse.walk(self) -> List<Spot> {
     before = route.size
     for step in 1..=9 {
       column = if is_at_back { 10 - step } else { step }
-      route.append(@spots_in(aisle, column).filter(spot => @is_real(spot)))
+      route.append(@spots_in(aisle, column, not is_at_back).filter(spot => @is_real(spot)))
     }
 
     if route.size > before and not @is_one_way { is_at_back = not is_at_back }
