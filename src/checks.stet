@@ -36,6 +36,7 @@ pub fn fill(installed: Board, places: [Place], rules: Rules) -> Board {
   }
 
   pool = spoken.pool(rules.length)
+  has_slots = places.any(place => place.slot > 0)
   var board = copy installed, rng = random.new(rules.seed)
   for at, place in places {
     // The board has the installed labels as they were, and a number for each place so far, and no
@@ -48,7 +49,9 @@ pub fn fill(installed: Board, places: [Place], rules: Rules) -> Board {
     // Each place starts at a random number, so that a picker can't work one out from the last.
     start = rng.below(pool.size)
     proof hemming_takes_a_crowd(board, place, pool)
-    if not installed.checks.has(place) { settle(edit board, place, installed, pool, start) }
+    if not installed.checks.has(place) {
+      settle(edit board, place, installed, pool, start, has_slots)
+    }
   }
 
   board
@@ -105,7 +108,14 @@ const max_moves = 2000
 
 // Numbers one place. In a crowded spot, it takes a number from neighbors whose labels are new, and
 // then numbers those again in the same way.
-fn settle(edit board: Board, place: Place, installed: Board, pool: [Check], start: Size) {
+fn settle(
+  edit board: Board,
+  place: Place,
+  installed: Board,
+  pool: [Check],
+  start: Size,
+  has_slots: Bool,
+) {
   proved require keeps(board, installed) and not installed.checks.has(place)
   proved require adds_only(board, installed, pool)
   claim board.nearby == old board.nearby and keeps(board, installed)
@@ -138,7 +148,7 @@ fn settle(edit board: Board, place: Place, installed: Board, pool: [Check], star
     from = (start + 37 * moves) % pool.size
     moves += 1
     neighbors = board.neighbors(next)
-    if choose(next, neighbors, pool, from) is some(check) {
+    if choose(next, neighbors, pool, from, has_slots) is some(check) {
       board.put(next, check)
     } else {
       taken = least_taken(neighbors, installed, pool, from) else fail NoNumberLeft { place }
@@ -164,7 +174,13 @@ fn least_taken(neighbors: [Neighbor], installed: Board, pool: [Check], start: In
 }
 
 // Returns a number that clashes with no neighbor, and resembles as few as it can.
-fn choose(place: Place, neighbors: [Neighbor], pool: [Check], start: Int) -> Check? {
+fn choose(
+  place: Place,
+  neighbors: [Neighbor],
+  pool: [Check],
+  start: Int,
+  has_slots: Bool,
+) -> Check? {
   require 0 <= start < pool.size
   claim if result is some(check) {
     pool.has(check) and every each in neighbors { not clash(check, each.check) }
@@ -176,6 +192,9 @@ fn choose(place: Place, neighbors: [Neighbor], pool: [Check], start: Int) -> Che
     }
   }
 
+  // A digit that's shared with a touching slot outweighs all other resemblances. Without slots it
+  // doesn't, since that would change the numbers that such a layout has always had.
+  touching = if has_slots { neighbors.filter(each => touches(place, each.place)) } else { [] }
   var best: Check? = none, least = Int.max_value()
   for step in 0..pool.size {
     invariant if best is none {
@@ -187,8 +206,9 @@ fn choose(place: Place, neighbors: [Neighbor], pool: [Check], start: Int) -> Che
     }
 
     candidate = pool[(start + step) % pool.size]
-    if neighbors.any(each => candidate.clashes_with(each.check)) { continue }
-    resemblances = neighbors.count(each => resembles(place, candidate, each))
+    penalty = neighbors.size * touching.count(each => candidate.shares_a_digit_with(each.check))
+    if penalty >= least or neighbors.any(each => candidate.clashes_with(each.check)) { continue }
+    resemblances = penalty + neighbors.count(each => resembles(place, candidate, each))
     if resemblances == 0 { return candidate }
     if resemblances < least {
       best = candidate
@@ -205,8 +225,16 @@ fn resembles(place: Place, check: Check, neighbor: Neighbor) -> Bool {
     or (check.shares_a_digit_with(neighbor.check) and is_one_step(place, neighbor.place))
 }
 
-// Right above, below, beside or across, which is where a picker most often is by mistake.
+// Right above, below, beside or across, which is where a picker most often is by mistake. Every
+// slot of the beam that's across or in the next bay counts, since beams can differ in length.
 fn is_one_step(a: Place, b: Place) -> Bool {
   across = if a.side == b.side { 0 } else { 1 }
-  a.aisle == b.aisle and (a.depth - b.depth).abs() + (a.level - b.level).abs() + across == 1
+  touches(a, b)
+    or (a.aisle == b.aisle and a.level == b.level and (a.depth - b.depth).abs() + across == 1)
+}
+
+// The next slot on the same beam, or the same slot right above or below.
+fn touches(a: Place, b: Place) -> Bool {
+  (a.aisle, a.depth, a.side) == (b.aisle, b.depth, b.side)
+    and (a.level - b.level).abs() + (a.slot - b.slot).abs() == 1
 }

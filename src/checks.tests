@@ -2,12 +2,13 @@ import ./board { Board, Nearby }
 import ./racks { Block, Place, Racks, Side, Span }
 import ./spoken { Check }
 
-fn warehouse(aisles: Size, depths: Size, levels: Size) -> List<Place> {
+fn warehouse(aisles: Size, depths: Size, levels: Size, slots: Size = 1) -> List<Place> {
   built = Side.all.map(side => Block {
     aisles: Span { start: 0, end: aisles },
     depths: Span { start: 0, end: depths },
     side,
     levels: Span { start: 0, end: levels },
+    slots: Span { start: 0, end: slots },
   })
 
   Racks { built }.in_walking_order(:snake)
@@ -26,6 +27,33 @@ test "in an ordinary warehouse, places that are one step apart have no digit in 
     for other in [above, beside, across] {
       theirs = (checks.get(other) else continue).spelled()
       for at, digit in check.spelled().bytes { expect digit != theirs[at] }
+    }
+  }
+}
+
+// Counts the slots that share a digit with the next on their beam, or with the one above.
+fn shared_digits(checks: Map<Place, Check>) -> Int {
+  checks.count((place, check) => {
+    [Place { ..place, slot: place.slot + 1 }, Place { ..place, level: place.level + 1 }].any(
+      other => checks.get(other)?.shares_a_digit_with(check) == true
+    )
+  })
+}
+
+test "with room to spare, a slot shares no digit with those around it, across or in the next bay" {
+  slots = each(2, 3)
+  checks = numbers(warehouse(2, 8, 6, slots), Rules { length: 3, seed: each(1, 2) })
+  expect shared_digits(checks) == 0
+  for place, check in checks {
+    for slot in 0..slots {
+      for other in [
+        Place { ..place, slot, depth: place.depth + 1 },
+        Place { ..place, slot, side: :right },
+      ] {
+        if other.side != place.side or other.depth != place.depth {
+          expect checks.get(other)?.shares_a_digit_with(check) != true
+        }
+      }
     }
   }
 }
