@@ -54,6 +54,12 @@ pub fn fill(installed: Board, places: [Place], rules: Rules) -> Board {
     }
   }
 
+  if has_slots {
+    for place in places {
+      if not installed.checks.has(place) { separate(edit board, place, installed, pool) }
+    }
+  }
+
   board
 }
 
@@ -155,6 +161,35 @@ fn settle(
       waiting.append(board.displace(next, taken))
     }
   }
+}
+
+// In a crowded spot, each number that was left for a slot may have shared a digit with a touching
+// one. It then takes a better number from a neighbor whose label is new, and that can do as well
+// with another.
+fn separate(edit board: Board, place: Place, installed: Board, pool: [Check]) {
+  neighbors = board.neighbors(place)
+  if stands_apart(place, board.checks[place], neighbors) { return }
+  for at, check in pool {
+    if not stands_apart(place, check, neighbors) { continue }
+    rival = neighbors.first_where(each => check.clashes_with(each.check))?.place else {
+      board.put(place, check)
+      return
+    }
+
+    has_other_rivals = neighbors.any(each => each.place != rival and check.clashes_with(each.check))
+    if has_other_rivals or installed.checks.has(rival) { continue }
+    theirs =
+      board.neighbors(rival).filter(each => each.place != place) + [Neighbor { place, check }]
+    if choose(rival, theirs, pool, at, true) is some(other) and stands_apart(rival, other, theirs) {
+      _ = board.displace(place, check)
+      board.put(rival, other)
+      return
+    }
+  }
+}
+
+fn stands_apart(place: Place, check: Check, neighbors: [Neighbor]) -> Bool {
+  not neighbors.any(each => touches(place, each.place) and check.shares_a_digit_with(each.check))
 }
 
 // Returns the number that clashes with the fewest neighbors, and with no installed one.

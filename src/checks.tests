@@ -58,6 +58,36 @@ test "with room to spare, a slot shares no digit with those around it, across or
   }
 }
 
+test "twelve aisles of 60 bays and six levels get numbers, and no touching slots share a digit" {
+  set_time_limit(120s)
+  (slots, rules) = each(
+    (2, Rules {}),
+    (3, Rules { length: 3 }),
+    (3, Rules { nearby: Nearby { bays: 2, levels: 1 } }),
+  )
+
+  // There are 60 bays on each side if they're numbered per side.
+  places = warehouse(12, each(30, 60), 6, slots)
+  checks = numbers(places, Rules { ..rules, seed: each(1, 2) })
+  expect checks.size == places.size and shared_digits(checks) == 0
+}
+
+test "slots trade numbers around installed labels, which keep theirs" {
+  places = warehouse(4, 30, 6, 3)
+  rules = Rules { nearby: Nearby { bays: 2, levels: 1 } }
+  var installed = Board.new(rules.nearby)
+  for place, check in numbers(places, rules) {
+    if place.slot < 2 { installed.put(place, check) }
+  }
+
+  board = fill(installed, places, Rules { ..rules, seed: 2 })
+  expect board.checks.size == places.size
+  expect installed.checks.all((place, check) => board.checks[place] == check)
+  for place, check in board.checks {
+    expect not board.neighbors(place).any(neighbor => check.clashes_with(neighbor.check))
+  }
+}
+
 test "in an ordinary warehouse, no number is near one that sounds like it" {
   board = fill(Board.new(Nearby {}), warehouse(4, 25, 6), Rules {})
   for place, check in board.checks {

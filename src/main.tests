@@ -331,6 +331,28 @@ test "both tables have a slot after the level, and a beam may gain slots" with s
   })
 }
 
+test "a large site gets numbers with two slots, and is told what to choose for three"
+    with scenarios {
+  set_time_limit(120s)
+  site = """
+    aisles 01-12
+    levels A-F
+    pattern \{aisle}-\{bay:2}-\{level}-\{slot}
+    rack bays 1-60
+    tunnel bays 29-32 levels A-B
+    """
+  with_tool(() => {
+    write_file("layout", "{site}\nslots 1-2")
+    expect run_command("write layout --out site") == CommandResult {
+      stdout: "8,448 locations: 8,448 new labels on 12 rolls, and 0 already installed\n",
+    }
+
+    write_file("layout", "{site}\nslots 1-3")
+    expect run_command("list layout").stderr
+      .ends_with("try 'digits 3', a smaller 'nearby' or another 'seed'\n")
+  })
+}
+
 test "a label whose code now names another slot is refused" with scenarios {
   both = "slot 2 in its file, but slot 1 in the layout"
   with_tool(() => {
