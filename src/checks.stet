@@ -230,10 +230,11 @@ fn choose(
   // A digit that's shared with a touching slot outweighs all other resemblances. Without slots it
   // doesn't, since that would change the numbers that such a layout has always had.
   touching = if has_slots { neighbors.filter(each => touches(place, each.place)) } else { [] }
+  one_step = neighbors.filter(each => is_one_step(place, each.place))
   var best: Check? = none, least = Int.max_value()
   for step in 0..pool.size {
     invariant if best is none {
-      least == Int.max_value() and every at in 0..pool.size {
+      every at in 0..pool.size {
         if start <= at < start + step or at + pool.size < start + step {
           any each in neighbors { clash(pool[at], each.check) }
         }
@@ -242,10 +243,14 @@ fn choose(
 
     candidate = pool[(start + step) % pool.size]
     penalty = neighbors.size * touching.count(each => candidate.shares_a_digit_with(each.check))
-    if penalty >= least or neighbors.any(each => candidate.clashes_with(each.check)) { continue }
+
+    // This is quick to count, and rules out most numbers before every neighbor has to be tried.
+    at_least = penalty + one_step.count(each => candidate.shares_a_digit_with(each.check))
+    if best is not none and at_least >= least { continue }
+    if neighbors.any(each => candidate.clashes_with(each.check)) { continue }
     resemblances = penalty + neighbors.count(each => resembles(place, candidate, each))
     if resemblances == 0 { return candidate }
-    if resemblances < least {
+    if best is none or resemblances < least {
       best = candidate
       least = resemblances
     }

@@ -90,6 +90,7 @@ pub fn Block.places(self) -> List<Place> {
   claim result.size == @spaces()
 
   var places = List<Place>()
+  places.reserve(Int(@size()))
   for aisle in @aisles.start..@aisles.end {
     for depth in @depths.start..@depths.end {
       invariant places.size
