@@ -174,3 +174,23 @@ pub fn Board.displace(edit self, place: Place, check: Check) -> List<Place> {
   @put(place, check)
   displaced
 }
+
+// Gives `place` a number that only `rival` stands in the way of, and `rival` another.
+pub fn Board.trade(edit self, place: Place, check: Check, rival: Place, theirs: Check) {
+  proved require rival != place and not clash(check, theirs)
+  proved require every other, taken in @checks {
+    if other != place and other != rival {
+      not (are_nearby(place, other, @nearby) and clash(check, taken))
+        and not (are_nearby(rival, other, @nearby) and clash(theirs, taken))
+    }
+  }
+
+  claim @nearby == old @nearby and @checks.get(place) == check and @checks.get(rival) == theirs
+  claim every other: Place {
+    other == place or other == rival or @checks.get(other) == (old @checks).get(other)
+  }
+
+  _ = @checks.swap_remove(rival)
+  @put(place, check)
+  @put(rival, theirs)
+}

@@ -56,6 +56,10 @@ pub fn fill(installed: Board, places: [Place], rules: Rules) -> Board {
 
   if has_slots {
     for place in places {
+      invariant board.nearby == installed.nearby and keeps(board, installed)
+      invariant adds_only(board, installed, pool)
+      invariant every each in places { board.checks.has(each) }
+
       if not installed.checks.has(place) { separate(edit board, place, installed, pool) }
     }
   }
@@ -167,9 +171,17 @@ fn settle(
 // one. It then takes a better number from a neighbor whose label is new, and that can do as well
 // with another.
 fn separate(edit board: Board, place: Place, installed: Board, pool: [Check]) {
+  proved require keeps(board, installed) and adds_only(board, installed, pool)
+  proved require board.checks.has(place) and not installed.checks.has(place)
+  claim board.nearby == old board.nearby and keeps(board, installed)
+  claim adds_only(board, installed, pool)
+  claim every had, _ in old board.checks { board.checks.has(had) }
+
   neighbors = board.neighbors(place)
   if stands_apart(place, board.checks[place], neighbors) { return }
   for at, check in pool {
+    invariant identical(board, old board)
+
     if not stands_apart(place, check, neighbors) { continue }
     rival = neighbors.first_where(each => check.clashes_with(each.check))?.place else {
       board.put(place, check)
@@ -181,8 +193,14 @@ fn separate(edit board: Board, place: Place, installed: Board, pool: [Check]) {
     theirs =
       board.neighbors(rival).filter(each => each.place != place) + [Neighbor { place, check }]
     if choose(rival, theirs, pool, at, true) is some(other) and stands_apart(rival, other, theirs) {
-      _ = board.displace(place, check)
-      board.put(rival, other)
+      prove every each, taken in board.checks {
+        if each != rival and each != place and are_nearby(rival, each, board.nearby) {
+          theirs.has(Neighbor { place: each, check: taken })
+        }
+      }
+
+      prove theirs.has(Neighbor { place, check })
+      board.trade(place, check, rival, other)
       return
     }
   }

@@ -98,6 +98,12 @@ pub fn Block.places(self) -> List<Place> {
           * @slots.size()
 
       for level in @levels.start..@levels.end {
+        invariant places.size
+          == (
+            ((aisle - @aisles.start) * @depths.size() + depth - @depths.start) * @levels.size()
+              + level - @levels.start
+          ) * @slots.size()
+
         for slot in @slots.start..@slots.end {
           invariant every p: Place {
             places.has(p)
