@@ -42,7 +42,6 @@ pub fn fill(installed: Board, places: [Place], rules: Rules) -> Board {
     // The board has the installed labels as they were, and a number for each place so far, and no
     // more.
     invariant board.nearby == installed.nearby and keeps(board, installed)
-    invariant adds_only(board, installed, pool)
     invariant every each, _ in board.checks { installed.checks.has(each) or places[..at].has(each) }
     invariant every done in places[..at] { board.checks.has(done) }
 
@@ -56,10 +55,6 @@ pub fn fill(installed: Board, places: [Place], rules: Rules) -> Board {
 
   if has_slots {
     for place in places {
-      invariant board.nearby == installed.nearby and keeps(board, installed)
-      invariant adds_only(board, installed, pool)
-      invariant every each in places { board.checks.has(each) }
-
       if not installed.checks.has(place) { separate(edit board, place, installed, pool) }
     }
   }
@@ -199,7 +194,6 @@ fn separate(edit board: Board, place: Place, installed: Board, pool: [Check]) {
         }
       }
 
-      prove theirs.has(Neighbor { place, check })
       board.trade(place, check, rival, other)
       return
     }

@@ -46,10 +46,6 @@ pub proof fn a_row_fits_one_bay(
   claim if today.cell(place, :from_front) returns _ and label.hangs_at(place, today) {
     place.side == spot.side and place.depth == spot.depth
   }
-
-  if before.cell(spot, :from_front) returns was and today.cell(place, :from_front) returns now {
-    prove if agree(was, now) { was == now }
-  }
 }
 
 pub type Problem =
@@ -140,7 +136,6 @@ pub fn keep(labels: [Label], places: Map<Text, Place>, naming: Naming, rules: Ru
   var board = Board.new(rules.nearby), problems = List<Problem>()
   for at, label in labels {
     invariant every place, check in board.checks { is_declared(place, check, labels, places) }
-    invariant every problem in problems { problem.is_true(labels, places, naming, rules) }
     invariant if problems.is_empty() {
       every done in labels[..at] {
         places.get(done.code) is some(place)

@@ -185,6 +185,7 @@ pub proof fn its_own_labels_are_accepted(layout: Layout, labels: List<Label>) {
 
   if make(layout) returns locations and are_labels_of(labels, locations, layout.naming) {
     if make(Layout { ..layout, installed: labels }) fails refusal {
+      // Each reason for a refusal is ruled out in turn.
       prove refusal is not :no_locations
       prove refusal is not :same_code(_, _, _)
       prove refusal is not :no_number_left(_)
