@@ -10,12 +10,13 @@ an import file. Build it with `stet build -o racklabels`.
 
 | File | What it has |
 |-|-|
-| import.csv | Every location in walking order: sequence, location, check, aisle, side, bay, level, whether its label is new or installed, and from_front. That's which bay it is along its own side, counted from 1 at the front, whether or not the bays before it have racks |
+| import.csv | Every location in walking order: sequence, location, check, aisle, side, bay, level, slot if the layout has slots, whether its label is new or installed, and from_front. That's which bay it is along its own side, counted from 1 at the front, whether or not the bays before it have racks |
 | roll-1-aisle-01.zpl, … | The new labels in the order they're stuck on, for a ZPL printer with 4 by 2 inch stock. Each has the code, its barcode and the check number. Each aisle starts a new roll |
 | rolls.csv | Where each label of each roll goes, for the crew or a print shop |
 
 A label goes on its shelf's beam. If the shelf is high or over a tunnel, it has an up arrow and the
-level's name, and goes on the bay's upright at eye height.
+level's name, and goes on the bay's upright at eye height. A slot's also has its own name, as in
+`LEVEL C SLOT 2`.
 
 **Keep import.csv.** Any change to the layout can change the numbers of labels that aren't declared
 as installed. So once they're on the racks, pass that file with every later run, and only new
@@ -27,17 +28,17 @@ locations get labels. To replace a label, or take out its location, delete its r
 exit code is 1 if the layout or an installed label is refused, 2 for a wrong command line or a file
 that can't be read, and 3 if the folder, the list or the summary can't be written.
 
-If the file has any of the columns `aisle`, `side`, `bay`, `level` and `from_front`, each such cell has
-to agree with the location that the row's code names today. Case, spaces around the cell and a
-number's leading zeros are ignored, and a blank cell says nothing. So a new `numbering` or pattern
-that gives an installed code to another place is refused, with a line for each such label. Delete its
-row to get a new label, or blank those cells if the label does hang in the right place. That check has
-two limits:
+If the file has any of the columns `aisle`, `side`, `bay`, `level`, `slot` and `from_front`, each such
+cell has to agree with the location that the row's code names today. Case, spaces around the cell and
+a number's leading zeros are ignored, and a blank cell says nothing. With no `slots` line, the column
+`slot` is ignored. So a new `numbering` or pattern that gives an installed code to another place is
+refused, with a line for each such label. Delete its row to get a new label, or blank those cells if
+the label does hang in the right place. That check has two limits:
 - A label that comes with no place, as on an `installed` line, is taken on trust. An older import.csv,
   which has no `from_front`, is checked only on the columns that it has, so it may not show a change
   to or from `per-side`.
-- Aisles and levels are compared by name, so giving their names to other aisles or levels can't be
-  seen.
+- Aisles, levels and slots are compared by name, so giving their names to other aisles, levels or
+  slots can't be seen.
 
 ## The layout file
 
@@ -59,10 +60,11 @@ Lines can be in any order, and the first four of these are required.
 |-|-|-|
 | `aisles A-H J K` | The aisles' names, in the order that they stand in | |
 | `levels 1-5` | The levels' names, from the floor up | |
-| `pattern …` | The client's codes, from `{aisle}`, `{side}`, `{bay}` and `{level}`. `{bay:3}` pads to three digits | |
+| `pattern …` | The client's codes, from `{aisle}`, `{side}`, `{bay}`, `{level}` and `{slot}`. `{bay:3}` pads to three digits | |
 | `rack AREA` | Where there are locations. It has to give the bays | |
 | `missing AREA` | Spaces that aren't locations | |
-| `tunnel AREA` | A way through the racks. It has to give the bays, and the levels from the floor up | |
+| `tunnel AREA` | A way through the racks. It has to give the bays, and the levels from the floor up. It takes whole beams, so it can't give slots | |
+| `slots 1-3` | The names of the pallet positions on a beam, from left to right as you face the rack. Each is a location. `{slot}`, and slots in an AREA, need this line | a beam is one location |
 | `installed CODE NUMBER` | A label that's already on the racks | |
 | `numbering odd-left`, `odd-right` or `per-side` | Which side has the odd bays, or each side counts from 1. Bay 1 is at the front | `odd-left` |
 | `sides N S` | What `{side}` writes for left and right, as seen from the front | `L R` |
@@ -75,12 +77,12 @@ Lines can be in any order, and the first four of these are required.
 | `dpi 203` or `300` | The printer's resolution | `203` |
 | `feed direct` or `rewound` | `rewound` prints each roll backward, for a printer that winds the labels onto a core | `direct` |
 
-An AREA is any of `aisles 01-03`, `side left`, `bays 9-10` and `levels A-B`, each with one value or a
-range. It takes all of what it doesn't mention.
+An AREA is any of `aisles 01-03`, `side left`, `bays 9-10`, `levels A-B` and `slots 1-2`, each with
+one value or a range. It takes all of what it doesn't mention.
 
 A layout that's over one of these **limits** is refused at once, with the line that takes it over:
 - The `rack` lines may describe 2,000,000 spaces in all. Each line's spaces count in full, before
-  missing spaces and tunnels, even where lines overlap.
+  missing spaces and tunnels, even where lines overlap. Each slot is a space.
 - A line may give 10,000 names.
 - A `nearby` distance may be 10,000.
 
@@ -91,17 +93,40 @@ either side of the aisle within the `nearby` distances, and those at the same ba
 next aisles. Where it can, the program also keeps sound-alikes such as 15 and 50 apart, and gives a
 location no digit in the same position as the one right above, below, beside or across from it.
 
+### Slots
+
+    slots 1-3
+    pattern {aisle}-{bay:2}-{level}-{slot}
+    rack bays 1-8 slots 1-2     # shorter beams
+    rack bays 9-60
+    missing bay 17 slot 3       # a column
+    digits 3
+
+A beam's slots come together, in the order that the picker passes them. Going up an aisle, that's
+1, 2, 3 on the left and 3, 2, 1 on the right. Coming back down, it's the opposite. `list`, import.csv
+and rolls.csv have a column `slot`, after `level`.
+
+Slots on one beam are nearby, and so are all the slots of two beams that are nearby. Where it can, the
+program gives a slot no digit in the same position as those beside it on its beam, or the same slot
+right above or below. That comes before sound-alikes, and the beams across and in the next bays.
+
+**With three slots, choose `digits 3` or `nearby bays 2 levels 1`,** since the default settings leave
+too few numbers. `digits 3` keeps numbers further apart, and the other keeps them short, so it also
+suits racks whose installed labels have two digits. Two slots need neither. Each of these is tested on
+twelve aisles of 60 bays and six levels, and much taller racks need `digits 3`.
+
 ## What's proved, and what's only tested
 
 These are proved of the list that every output is written from, for any layout that's accepted:
 - Every place that a `rack` line describes, and no `missing` or `tunnel` line does, is listed once,
   and nothing else is.
-- The list is in walking order, which never goes back to an aisle or a bay that it has left.
-- Each location's code is the pattern filled in with its own aisle, side, bay and level. No two have
-  the same code, even if case is ignored.
+- The list is in walking order, which never goes back to an aisle, a bay or a beam that it has left. A
+  beam's slots come in the direction that its aisle is walked.
+- Each location's code is the pattern filled in with its own aisle, side, bay, level and slot. No two
+  have the same code, even if case is ignored.
 - Nearby locations never share a check number, or have its digits reversed. Whatever the settings,
-  that includes all those above, below and across the aisle. Every number has the layout's count of
-  digits, and no new one begins with 0.
+  that includes all those on the same beam, above, below and across the aisle. Every number has the
+  layout's count of digits, and no new one begins with 0.
 - Each label that's declared as installed keeps its number, and no other is taken as installed.
 - Each cell that was read about an installed label's place agrees with the location that's taken to
   have it. So a label whose row has its `side` and `from_front` is never taken to be across the aisle,
@@ -121,13 +146,14 @@ It's also proved that once a layout has been read, the list is refused only for 
 - It gives up on a location's number only if at least 45 nearby ones are installed or come earlier in
   the walk, or 450 with three digits. That doesn't mean that no numbering exists. The search isn't
   exhaustive. With two digits it may miss one when racks have over 20 levels or `nearby` is wide, and
-  with three when `nearby` is very wide, such as 15 bays and 15 levels. It then says so, and writes
-  nothing.
+  with three when `nearby` is very wide, such as 15 bays and 15 levels. Slots crowd it sooner. It then
+  says so, and writes nothing.
 
-A tunnel that gives its bays and begins at the floor is proved to be accepted just if there's a rack
-in or over it. A layout that's accepted is proved to be within the limits on spaces, aisles, levels
-and distances. Once their numbers are read, a rack, a distance and a range of names are each proved to
-be refused for their size just if they go over the limit.
+A tunnel that gives slots is proved to be refused. Any other that gives its bays and begins at the
+floor is proved to be accepted just if there's a rack in or over it. A layout that's accepted is proved
+to be within the limits on spaces, aisles, levels, slots and distances. Once their numbers are read, a
+rack, a distance and a range of names are each proved to be refused for their size just if they go
+over the limit.
 
 The proofs begin after the text is read, and end before the files' text is put together. They're about
 runs that finish, so they don't rule out a crash, or running out of memory. That each name, and the
@@ -135,9 +161,9 @@ text in a pattern, has only the characters allowed is checked as it's read, on e
 proof about ZPL relies on that.
 
 These are only tested, mostly against a plain model on generated layouts:
-- Reading the layout and the installed labels: which aisles, bays and levels a line's words name, the
-  pattern, the settings, and which other mistakes are refused. That includes a line whose names are
-  too many only when its words are added up.
+- Reading the layout and the installed labels: which aisles, bays, levels and slots a line's words
+  name, the pattern, the settings, and which other mistakes are refused. That includes a line whose
+  names are too many only when its words are added up.
 - Which differences in a cell are ignored, and that import.csv reads back as it was written.
 - The text of the files: that labels and import file agree with the list, that high shelves get their
   arrows, and that a rewound roll is printed backward.
@@ -145,10 +171,13 @@ These are only tested, mostly against a plain model on generated layouts:
   refused. The ZPL hasn't been tried on a real printer, so print and scan one label first.
 - That numbers are found where it's more crowded than the proof covers.
 - The words of a refusal, and its advice.
-- Keeping sound-alikes and shared digits apart.
+- Keeping sound-alikes and shared digits apart. That search isn't exhaustive either, so in crowded
+  racks a few slots may share a digit though another numbering would avoid it.
+- That a layout with no `slots` line gets the numbers that it always did, on a few examples.
 - That a crash, a failing disk or a second run never leaves half a folder. A run that's killed may
   leave a hidden `.partial-tree-of-NAME` beside it, which the next run to that folder removes.
 
 Two million locations take about 11 seconds and 1.7 GB of memory to write, or 2 GB if they're all
-declared as installed. Racks that are thousands of levels up, or a `nearby` in the thousands, make
-each location much slower: 40,000 on the 10,000th level take 6 seconds.
+declared as installed. With two or three slots they take 15 to 25 seconds, and 0.2 GB more. Racks that
+are thousands of levels up or slots along, or a `nearby` in the thousands, make each location much
+slower: 40,000 on the 10,000th level take 6 seconds, and 10,000 in the 10,000th slot take 4.
