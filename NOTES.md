@@ -1,12 +1,17 @@
 # Notes
 
 ## Open questions
-None.
+- **Is it right to refuse compact barcodes that two locations would share?** The ticket doesn't say
+  what to do when 1-11-A and 11-1-A would both scan as 111A. A scanner takes the barcode for the code,
+  so that breaks rule 2, and `write` refuses it. `list` shows no barcodes, and accepts it. So does
+  `write` if both labels are installed already, since it prints neither, and they may have full
+  barcodes.
 
 ## Rules that must always hold
 1. Every real location gets exactly one label, and a missing space or a tunnel gets none. With a
    `slots` line, each slot is a location.
-2. No two locations have the same code.
+2. No two locations have the same code, and no label is printed with a barcode that's also another
+   location's.
 3. Nearby locations never share a check number, or have each other's digits reversed. Slots on one
    beam are nearby, and those on different beams are just when their beams are.
 4. A label that's already installed keeps its number.
@@ -24,6 +29,11 @@ None.
     order that they're passed.
 14. A layout with no `slots` line gives the same list and files as it did before there were slots,
     check numbers included.
+15. With `barcode compact`, a label's barcode is just the letters and digits of the code that's printed
+    on it.
+16. The `barcode` line changes no code, check number or order.
+17. A layout with no `barcode` line, or with `barcode full`, gives the same list and files as it did
+    before there was such a line.
 
 ## Other rules that a user would notice
 - A bay is walked left side first, each side from the floor up. The snake doesn't turn for an aisle
@@ -40,7 +50,10 @@ None.
   names on one line that are all digits and differ only in leading zeros, even on the `sides` line.
 - A name has letters and digits only. A pattern may add `- _ . / : +`, and spaces, which are kept as
   they're typed, except at its ends. A tab inside one is refused.
-- `write` refuses a code of over 31 characters, whose barcode wouldn't fit on the label.
+- `write` refuses a code of over 31 characters, even if its barcode is compact and shorter. With
+  `barcode compact`, it also refuses one that has no letter or digit. Neither applies to an installed
+  label, which isn't printed.
+- Compact barcodes that differ only in case count as the same, as codes do.
 - A `missing` line that touches no rack is refused as a likely slip. So is a tunnel with no rack in
   or over it, and a layout that has no locations left.
 - `write` never replaces a folder that has anything in it. It also refuses `.`, a link to a folder,
