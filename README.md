@@ -76,6 +76,7 @@ Lines can be in any order, and the first four of these are required.
 | `roll 500` | The most labels on a roll | `1000` |
 | `dpi 203` or `300` | The printer's resolution | `203` |
 | `feed direct` or `rewound` | `rewound` prints each roll backward, for a printer that winds the labels onto a core | `direct` |
+| `barcode full` or `compact` | `compact` leaves spaces and punctuation out of the barcode | `full` |
 
 An AREA is any of `aisles 01-03`, `side left`, `bays 9-10`, `levels A-B` and `slots 1-2`, each with
 one value or a range. It takes all of what it doesn't mention.
@@ -114,6 +115,17 @@ right above or below. That comes before sound-alikes, and the beams across and i
 too few numbers. `digits 3` keeps numbers further apart, and the other keeps them short, so it also
 suits racks whose installed labels have two digits. Two slots need neither. Each of these is tested on
 twelve aisles of 60 bays and six levels, and much taller racks need `digits 3`.
+
+### Compact barcodes
+
+`barcode compact` is for scanners that take only letters and digits. Each barcode then holds just
+those of its code, so AC-01-03-B scans as AC0103B, and its bars are as wide as that allows. The printed
+code, `list`, import.csv and rolls.csv still have the whole code, and the limit of 31 characters still
+counts all of it.
+
+An installed label is declared by its whole code, and isn't printed again because of this line. **The
+program can't tell which barcode an installed label carries.** To replace one that has the other kind,
+delete its row.
 
 ## What's proved, and what's only tested
 

@@ -1,4 +1,5 @@
 // Reads the manager's layout file. Each line begins with a keyword, and they can be in any order.
+import ./barcodes
 import ./board { Distance, Nearby }
 import ./checks
 import ./installed
@@ -39,6 +40,7 @@ table Keyword | can_repeat: Bool {
   roll        | false
   dpi         | false
   feed        | false
+  barcode     | false
   rack        | true
   missing     | true
   tunnel      | true
@@ -206,6 +208,9 @@ fn Layout.apply(edit self, line: Line) {
       "direct" => false
       "rewound" => true
       else => fail expected("direct or rewound")
+    }
+    :barcode => {
+      @printer.barcode_style = barcodes.Style.from_name(value) else fail expected("full or compact")
     }
     :rack => @add_rack(read_area(words, @naming))
     :missing => @add_missing(read_area(words, @naming))

@@ -50,6 +50,7 @@ test "what a layout leaves out has the default that README.md gives" {
     roll 1000
     dpi 203
     feed direct
+    barcode full
     """
   expect parse("{start}rack bay 1") == parse("{start}rack bay 1\n{defaults}")
 }
@@ -134,6 +135,8 @@ test "a mistake is refused with its line" {
     ("roll 0", "expected at least 1 label"),
     ("dpi 600", "expected 203 or 300"),
     ("feed me", "expected direct or rewound"),
+    ("barcode short", "expected full or compact"),
+    ("barcode compact full", "expected full or compact"),
     ("rack aisle 01", "expected the rack's bays, as in 'rack bays 1-20'"),
     ("rack side left bay 2", "that bay is on the other side of the aisle"),
     ("rack bays 0-4", "expected a bay number from 1 up, but found '0'"),
@@ -154,6 +157,11 @@ test "a mistake is refused with its line" {
     ("tunnel bay 1 level B", "expected a tunnel's bays, and its levels from the floor up"),
   )
   expect refusal("{start}rack bays 1-4\n{line}") == "5: {message}"
+}
+
+test "a second barcode line is refused, even if it agrees with the first" {
+  expect refusal("{start}rack bays 1-2\nbarcode full\nbarcode {each("compact", "full")}")
+    == "6: 'barcode' is already on line 5"
 }
 
 test "numbers that differ only in leading zeros are named twice" {

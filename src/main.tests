@@ -412,6 +412,77 @@ test "a code that won't fit on a label is refused" with scenarios {
   })
 }
 
+const dashed = "aisles 01\nlevels A-B\npattern AC-\{aisle}-\{bay:2}-\{level}\nrack bays 1-2"
+
+test "the barcode line changes neither the list nor the tables" with scenarios {
+  expected = """
+    sequence  location    check  aisle  side   bay  level  label
+    1         AC-01-01-A  73     01     left   1    A      new
+    2         AC-01-01-B  56     01     left   1    B      new
+    3         AC-01-02-A  61     01     right  2    A      new
+    4         AC-01-02-B  45     01     right  2    B      new
+
+    """
+  style = each("full", "compact")
+  with_tool(() => {
+    write_file("layout", dashed)
+    expect run_command("write layout --out plain").exit_code == 0
+
+    write_file("layout", "{dashed}\nbarcode {style}")
+    expect run_command("list layout") == CommandResult { stdout: expected }
+    expect run_command("write layout --out styled").exit_code == 0
+    for table in ["import.csv", "rolls.csv"] {
+      expect read_file("styled/{table}") == read_file("plain/{table}")
+    }
+
+    roll = "roll-1-aisle-01.zpl"
+    expect (read_file("styled/{roll}") == read_file("plain/{roll}")) == (style == "full")
+  })
+}
+
+test "with compact barcodes, an installed label is still declared by its whole code"
+    with scenarios {
+  with_tool(() => {
+    write_file("layout", "{dashed}\nbarcode compact\ninstalled AC0101A 47")
+    expect run_command("list layout")
+      == refusal(1, "installed label AC0101A (47) isn't a location in this layout")
+  })
+}
+
+test "a site grows with compact barcodes, and no installed label is printed again" with scenarios {
+  set_time_limit(120s)
+  site = """
+    aisles 01-12
+    levels A-F
+    slots 1-2
+    pattern Dry \{aisle}/\{bay:2}.\{level}_\{slot}
+    tunnel bays 29-32 levels A-B
+    """
+  first_style = each("compact", "full")
+  with_tool(() => {
+    write_file("layout", "{site}\nrack bays 1-40\nbarcode {first_style}")
+    expect run_command("write layout --out first") == CommandResult {
+      stdout: "5,568 locations: 5,568 new labels on 12 rolls, and 0 already installed\n",
+    }
+
+    write_file("layout", "{site}\nrack bays 1-60\nbarcode compact")
+    expect run_command("write layout --installed first/import.csv --out second") == CommandResult {
+      stdout: "8,448 locations: 2,880 new labels on 12 rolls, and 5,568 already installed\n",
+    }
+  })
+}
+
+test "the limit on a code's size counts what a compact barcode leaves out" with scenarios {
+  pattern = `NORTH-HALL-CHILLED-STORE-{aisle}-{bay:2}-{level}`
+  with_tool(() => {
+    write_file("long", "aisles 01\nlevels A\npattern {pattern}\nrack bays 1-2\nbarcode compact")
+    expect run_command("write long --out labels") == refusal(
+      1,
+      "NORTH-HALL-CHILLED-STORE-01-01-A won't fit on a label, which holds 31 characters",
+    )
+  })
+}
+
 test "an earlier run's folder is left as it is" with scenarios {
   with_tool(() => {
     expect run_command("write layout --out labels").exit_code == 0
@@ -526,7 +597,7 @@ fn check_label(label: Str, warehouse: Warehouse, spot: Spot, check: Str, positio
   }
 
   fields = label.lines().filter_map(line => line.cut_text("^FD").1?.trim_suffix("^FS"))
-  expect fields.join("|") == "{code}|{code}|{check}|{mount}"
+  expect fields.join("|") == "{code}|{warehouse.barcode(spot)}|{check}|{mount}"
 }
 
 // Compares a run's rolls and their sheet with the model, and with the import file's numbers.
@@ -612,6 +683,7 @@ fn full_warehouse(numbering: model.Numbering) -> Warehouse {
     roll_size: 9,
     is_300_dpi: true,
     is_rewound: true,
+    is_compact: false,
   }
 }
 
@@ -627,6 +699,12 @@ test "every file matches the model in a full warehouse that has slots" with scen
   column = Area { aisles: none, is_left: none, bays: (3, 4), levels: none, slots: (2, 2) }
   warehouse = Warehouse { ..full, slots: each(2, 3), gaps: full.gaps + [:missing(column)] }
   check_two_runs(warehouse.without_slips(), 2)
+}
+
+test "every file matches the model in a full warehouse that has compact barcodes" with scenarios {
+  set_time_limit(120s)
+  full = full_warehouse(:odd_left)
+  check_two_runs(Warehouse { ..full, pattern: each(model.Pattern.all), is_compact: true }, 2)
 }
 
 // The labels of `before` are on the racks. Each can stay just if `after` gives its code to the spot

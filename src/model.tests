@@ -40,6 +40,7 @@ pub data Warehouse {
   roll_size: BayNumber,
   is_300_dpi: Bool,
   is_rewound: Bool,
+  is_compact: Bool,
 } where racks.size >= 1
 
 // `column` counts the bays from the front, whatever their numbers are. With no `slots` line,
@@ -56,6 +57,15 @@ pub fn Warehouse.code(self, spot: Spot) -> Text {
 
   beam = "{first}{if spot.is_left { left } else { right }}-{middle.zero_pad(2)}-{last}"
   if @slots is none { beam } else { "{beam}-{spot.slot}" }
+}
+
+pub fn Warehouse.barcode(self, spot: Spot) -> Text {
+  var scanned = @code(spot)
+  if @is_compact {
+    for mark in [" ", "-", "_", ".", "/", ":", "+"] { scanned = scanned.replace(mark, "") }
+  }
+
+  scanned
 }
 
 fn is_between(number: Int, one: Int, other: Int) -> Bool {
@@ -199,6 +209,7 @@ pub fn Warehouse.layout(self) -> Text {
     (not @has_three_digits, "digits 2", "digits 3"),
     (not @is_300_dpi, "dpi 203", "dpi 300"),
     (not @is_rewound, "feed direct", "feed rewound"),
+    (not @is_compact, "barcode full", "barcode compact"),
   ]
   for (is_default, usual, other) in settings {
     if not is_default { lines.push(other) } else if @seed % 2 == 1 { lines.push(usual) }

@@ -1,4 +1,5 @@
 // Draws 4 by 2 inch labels in ZPL, which Zebra's printers and many others read.
+import ./barcodes
 import ./layout { Layout }
 import ./plan { Location }
 import ./rolls { Roll }
@@ -8,6 +9,7 @@ pub type Dpi = Int where it == 203 or it == 300
 pub data Printer {
   dpi: Dpi = 203,
   is_rewound: Bool = false,  // A rewinder buries the first label at the core, so it comes off last.
+  barcode_style: barcodes.Style = :full,
 }
 
 // The measures in this file are dots at 203 dpi, and are scaled as they're written.
@@ -40,7 +42,7 @@ fn label(location: Location, footer: Str, layout: Layout) -> Text {
   var pen = Pen { dpi: layout.printer.dpi }
   pen.line("^XA^PW{pen.dots(label_width)}^LL{pen.dots(label_height)}^LH0,0")
   pen.text(location.code, x: margin, y: 20, width: label_width - 2 * margin, height: 90)
-  pen.barcode(location.code, y: 112, height: 110)
+  pen.barcode(layout.printer.barcode_style.barcode(location.code), y: 112, height: 110)
 
   // The check number is in a frame, so that it isn't read as part of the code.
   pen.box(x: 528, y: 240, width: 260, height: 146, border: 6)

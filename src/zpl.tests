@@ -7,6 +7,10 @@ fn first_roll(lines: Str) -> Text {
   roll_file(rolls.divide(plan.make(read), read.rolls.size)[0], 1, read)
 }
 
+fn barcode_line(label: Str) -> Text {
+  label.lines().first_where(line => line.contains("^BC")) else panic("it has a barcode")
+}
+
 const pattern = "pattern W-\{aisle}-\{bay:2}-\{level}\n"
 
 test "a high shelf's label has its code, barcode, check number, arrow and level" {
@@ -49,7 +53,7 @@ test "every barcode has bars that scan and its quiet zones, and a longer code is
   dpi = each(203, 300)
   for size in 1..=31 {
     label = first_roll("pattern {"X".repeat(size)}\nrack bay 1 level A\ndpi {dpi}")
-    line = label.lines().first_where(each => each.contains("^BC")) else panic("it has a barcode")
+    line = barcode_line(label)
     x = line.trim_prefix("^FO").cut(',').0.to_int() else panic("it begins with a position")
     bar = line.cut_text("^BY").1?.cut('^').0.to_int() else panic("it has a width")
 
@@ -59,6 +63,23 @@ test "every barcode has bars that scan and its quiet zones, and a longer code is
   }
 
   expect first_roll("pattern {"X".repeat(32)}\nrack bay 1 level A") fails CodeTooLong { .. }
+}
+
+test "a compact barcode is drawn as that shorter code's would be, and nothing else changes" {
+  rest = "rack bay 1 level C\ndpi {each(203, 300)}"
+  size = each(1..=31)
+  code = "X".repeat(size).pad_start(31, '-')
+  full = first_roll("pattern {code}\n{rest}")
+  shorter = first_roll("pattern {"X".repeat(size)}\n{rest}")
+  expect first_roll("pattern {code}\n{rest}\nbarcode compact")
+    == full.replace(barcode_line(full), barcode_line(shorter))
+}
+
+test "a compact barcode has wider bars, and is still centered" {
+  lines = "pattern Dry 01/03.b\nrack bay 1 level A"
+  expect barcode_line(first_roll(lines)) == "^FO94,112^BY4^BCN,110,N,N,N^FDDry 01/03.b^FS"
+  expect barcode_line(first_roll("{lines}\nbarcode compact"))
+    == "^FO98,112^BY5^BCN,110,N,N,N^FDDry0103b^FS"
 }
 
 test "a label at 300 dpi" {
