@@ -121,7 +121,7 @@ twelve aisles of 60 bays and six levels, and much taller racks need `digits 3`.
 `barcode compact` is for scanners that take only letters and digits. Each barcode then holds just
 those of its code, so AC-01-03-B scans as AC0103B, and its bars are as wide as that allows. The printed
 code, `list`, import.csv and rolls.csv still have the whole code, and the limit of 31 characters still
-counts all of it.
+counts all of it. `write` refuses to print a code that has no letter or digit.
 
 An installed label is declared by its whole code, and isn't printed again because of this line. **The
 program can't tell which barcode an installed label carries.** To replace one that has the other kind,

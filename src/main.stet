@@ -3,6 +3,7 @@ import cli
 import file_trees
 import io
 import system
+import ./barcodes
 import ./installed
 import ./layout { Layout }
 import ./plan { Location }
@@ -92,6 +93,10 @@ fn save(folder: cli.File, files: [(Text, Text)]) {
 
 fn write(warehouse: Layout, folder: cli.File) {
   locations = make_plan(warehouse)
+  if warehouse.printer.barcode_style == :compact {
+    barcodes.check_compact(locations) catch refusal { fail Failure.refused(refusal.explain()) }
+  }
+
   all_rolls = rolls.divide(locations, warehouse.rolls.size)
   var files: List<(Text, Text)> = [
     ("import.csv", tables.import_file(locations, warehouse.naming)),

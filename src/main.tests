@@ -483,6 +483,22 @@ test "the limit on a code's size counts what a compact barcode leaves out" with 
   })
 }
 
+test "a code with no letter or digit is refused just if it would get a compact barcode"
+    with scenarios {
+  bare = "aisles 01\nlevels A\npattern -/-\nrack bay 1"
+  with_tool(() => {
+    write_file("layout", "{bare}\nbarcode compact")
+    expect run_command("write layout --out bare")
+      == refusal(1, "-/- has no letter or digit for a compact barcode: change the pattern")
+    expect read_file("bare/import.csv") is none
+    expect run_command("list layout").exit_code == 0
+
+    write_file("full", bare)
+    expect run_command("write full --out first").exit_code == 0
+    expect run_command("write layout --installed first/import.csv --out second").exit_code == 0
+  })
+}
+
 test "an earlier run's folder is left as it is" with scenarios {
   with_tool(() => {
     expect run_command("write layout --out labels").exit_code == 0
