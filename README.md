@@ -123,6 +123,10 @@ those of its code, so AC-01-03-B scans as AC0103B, and its bars are as wide as t
 code, `list`, import.csv and rolls.csv still have the whole code, and the limit of 31 characters still
 counts all of it. `write` refuses to print a code that has no letter or digit.
 
+Without their dashes, 1-11-A and 11-1-A would both scan as 111A. So `write` refuses two locations whose
+compact barcodes are the same, even if case is ignored, unless both labels are installed already. Names
+of one width, as in `aisles 01-12` and `{bay:2}`, keep them apart.
+
 An installed label is declared by its whole code, and isn't printed again because of this line. **The
 program can't tell which barcode an installed label carries.** To replace one that has the other kind,
 delete its row.

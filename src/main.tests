@@ -499,6 +499,22 @@ test "a code with no letter or digit is refused just if it would get a compact b
   })
 }
 
+test "two labels that would scan alike are refused, and nothing is written" with scenarios {
+  site = "aisles 1-11\nlevels A\npattern \{aisle}-\{bay}-\{level}\nrack bays 1-11"
+  both = "1-11-A and 11-1-A have the same compact barcode, 111A"
+  with_tool(() => {
+    write_file("full", site)
+    write_file("layout", "{site}\nbarcode compact")
+    expect run_command("write layout --out labels")
+      == refusal(1, "{both}: change the pattern or the names, or use 'barcode full'")
+    expect read_file("labels/import.csv") is none
+
+    // The codes themselves differ.
+    expect run_command("list layout") == run_command("list full")
+    expect run_command("write full --out labels").exit_code == 0
+  })
+}
+
 test "an earlier run's folder is left as it is" with scenarios {
   with_tool(() => {
     expect run_command("write layout --out labels").exit_code == 0
