@@ -14,3 +14,8 @@ END
 
 "$PROGRAM" write layout --out labels
 test "$(cat labels/import.csv labels/roll-*.zpl labels/rolls.csv | cksum)" = '3034946192 821262'
+
+# Full barcodes are the ones that it gave before there was a choice.
+echo 'barcode full' >> layout
+"$PROGRAM" write layout --out full
+diff -r labels full
