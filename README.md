@@ -152,6 +152,7 @@ These are proved of the list that every output is written from, for any layout t
 - Every shelf that's out of reach or over a tunnel counts as high, even in a rack that begins above
   the tunnel. A shelf that's in reach, in a bay with no tunnel, doesn't.
 - No text or barcode on a label has a character that ZPL would take for a command.
+- Choosing `full` or `compact` changes no code or check number, nor the list's order.
 
 It's also proved that once a layout has been read, the list is refused only for a true reason:
 - There really are no locations, or the two places that it names really have the same code.
@@ -164,6 +165,11 @@ It's also proved that once a layout has been read, the list is refused only for 
   exhaustive. With two digits it may miss one when racks have over 20 levels or `nearby` is wide, and
   with three when `nearby` is very wide, such as 15 bays and 15 levels. Slots crowd it sooner. It then
   says so, and writes nothing.
+
+Each label is proved to be drawn with its whole code, and one barcode. That's given the whole code with
+`full`, and just its letters and digits, in the same order and case, with `compact`. With `compact`,
+`write` is proved to save nothing if a new label's barcode would be empty, or the same as another
+location's compact one, even if case is ignored. It refuses for those reasons only if they're true.
 
 A tunnel that gives slots is proved to be refused. Any other that gives its bays and begins at the
 floor is proved to be accepted just if there's a rack in or over it. A layout that's accepted is proved
@@ -183,13 +189,15 @@ These are only tested, mostly against a plain model on generated layouts:
 - Which differences in a cell are ignored, and that import.csv reads back as it was written.
 - The text of the files: that labels and import file agree with the list, that high shelves get their
   arrows, and that a rewound roll is printed backward.
-- That a label's parts fit on the stock at 203 and 300 dpi, and that a code that's too long is
-  refused. The ZPL hasn't been tried on a real printer, so print and scan one label first.
+- That a label's parts fit on the stock at 203 and 300 dpi, that a compact barcode's bars are sized and
+  centered as a full one's of that length are, and that a code that's too long is refused. The ZPL
+  hasn't been tried on a real printer, so print and scan one label first.
 - That numbers are found where it's more crowded than the proof covers.
 - The words of a refusal, and its advice.
 - Keeping sound-alikes and shared digits apart. That search isn't exhaustive either, so in crowded
   racks a few slots may share a digit though another numbering would avoid it.
-- That a layout with no `slots` line gets the numbers that it always did, on a few examples.
+- That a layout with no `slots` line gets the numbers that it always did, and one with full barcodes
+  the same files, on a few examples.
 - That a crash, a failing disk or a second run never leaves half a folder. A run that's killed may
   leave a hidden `.partial-tree-of-NAME` beside it, which the next run to that folder removes.
 

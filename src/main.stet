@@ -92,6 +92,12 @@ fn save(folder: cli.File, files: [(Text, Text)]) {
 }
 
 fn write(warehouse: Layout, folder: cli.File) {
+  // Compact barcodes are only saved once the whole plan's have been checked.
+  claim before save(_, _) {
+    warehouse.printer.barcode_style == :full
+      or any make_plan(_) returned planned { barcodes.check_compact(planned) returned _ }
+  }
+
   locations = make_plan(warehouse)
   if warehouse.printer.barcode_style == :compact {
     barcodes.check_compact(locations) catch refusal { fail Failure.refused(refusal.explain()) }

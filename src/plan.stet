@@ -6,6 +6,7 @@ import ./layout { Layout }
 import ./naming { Naming, is_code_text }
 import ./racks { Place }
 import ./spoken { Check, clash }
+import ./zpl
 
 pub data Location { place: Place, code: Text, check: Check, is_installed: Bool }
 
@@ -210,6 +211,13 @@ pub proof fn its_own_labels_are_accepted(layout: Layout, labels: List<Label>) {
   }
 }
 
+// No code, check number or place in the list depends on the printer's settings, such as `barcode`.
+pub proof fn the_printer_is_ignored(layout: Layout, printer: zpl.Printer) {
+  claim if make(layout) returns locations {
+    make(Layout { ..layout, printer }) returns same and same == locations
+  }
+}
+
 spec fn are_labels_of(labels: [Label], locations: [Location], naming: Naming) -> Bool {
   labels.size == locations.size and every at, label in labels {
     label.code == locations[at].code
@@ -227,7 +235,7 @@ pub spec fn is_in_walking_order(locations: [Location], layout: Layout) -> Bool {
 }
 
 // Many warehouse systems ignore case, so codes that differ only in that count as the same.
-spec fn are_same_code(a: [u8], b: [u8]) -> Bool {
+pub spec fn are_same_code(a: [u8], b: [u8]) -> Bool {
   a.size == b.size and every at in 0..a.size { a[at].upper_ascii() == b[at].upper_ascii() }
 }
 

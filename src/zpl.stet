@@ -38,6 +38,16 @@ pub fn roll_file(roll: Roll, number: Int, layout: Layout) -> Text {
 fn label(location: Location, footer: Str, layout: Layout) -> Text {
   proved require is_plain_data(location.code), is_plain_data(footer)
 
+  // The whole code is in print, and the one barcode has all of it, or just its letters and digits.
+  claim if succeeds { Pen.barcode.calls.size == 1 }
+  claim before Pen.barcode(_, scanned, _, _) {
+    Pen.text(words: location.code) called
+      and scanned == match layout.printer.barcode_style {
+        :full => location.code.bytes
+        :compact => barcodes.letters_and_digits(location.code)
+      }
+  }
+
   if location.code.size > max_code_size { fail CodeTooLong { code: location.code } }
   var pen = Pen { dpi: layout.printer.dpi }
   pen.line("^XA^PW{pen.dots(label_width)}^LL{pen.dots(label_height)}^LH0,0")
