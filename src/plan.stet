@@ -188,8 +188,8 @@ pub proof fn its_own_labels_are_accepted(layout: Layout, labels: List<Label>) {
     if make(Layout { ..layout, installed: labels }) fails refusal {
       // Each reason for a refusal is ruled out in turn.
       prove refusal is not :no_locations
-      prove refusal is not :same_code(_, _, _)
-      prove refusal is not :no_number_left(_)
+      prove refusal is not :same_code(_, _, _)  // The codes are the same as before.
+      prove refusal is not :no_number_left(_)   // No location needs a new number.
       if refusal is :installed(problems) {
         prove problems[0] is not :unknown_code(_)
         prove problems[0] is not :wrong_length(_)
@@ -205,7 +205,7 @@ pub proof fn its_own_labels_are_accepted(layout: Layout, labels: List<Label>) {
           }
         }
 
-        prove problems[0] is not :too_alike(_, _, _)
+        prove problems[0] is not :too_alike(_, _, _)  // The first run kept them apart.
       }
     }
   }
