@@ -154,45 +154,51 @@ These are proved of the list that every output is written from, for any layout t
 - No text or barcode on a label has a character that ZPL would take for a command.
 - Choosing `full` or `compact` changes no code or check number, nor the list's order.
 
-It's also proved that once a layout has been read, the list is refused only for a true reason:
+Once a layout has been read, the list is proved to be refused only in these cases:
 - There really are no locations, or the two places that it names really have the same code.
 - Each installed label that it names really is no location's, has a cell that disagrees with its
   location, has the wrong count of digits, is declared with two numbers, or clashes with a nearby
-  installed one. A list that was accepted is accepted again when all its own labels are declared, with
-  cells that agree.
-- It gives up on a location's number only if at least 45 nearby ones are installed or come earlier in
-  the walk, or 450 with three digits. That doesn't mean that no numbering exists. The search isn't
-  exhaustive. With two digits it may miss one when racks have over 20 levels or `nearby` is wide, and
-  with three when `nearby` is very wide, such as 15 bays and 15 levels. Slots crowd it sooner. It then
-  says so, and writes nothing.
+  installed one.
+- It found no number for a location that's crowded. That means at least 45 nearby ones are installed
+  or come earlier in the walk, or 450 with three digits.
 
-Each label is proved to be drawn with its whole code, and one barcode. That's given the whole code with
-`full`, and just its letters and digits, in the same order and case, with `compact`. With `compact`,
-`write` is proved to save nothing if a new label's barcode would be empty, or the same as another
-location's compact one, even if case is ignored. It refuses for those reasons only if they're true.
+A list that was accepted is proved to be accepted again when all its own labels are declared, with
+cells that agree.
 
-A tunnel that gives slots is proved to be refused. Any other that gives its bays and begins at the
-floor is proved to be accepted just if there's a rack in or over it. A layout that's accepted is proved
-to be within the limits on spaces, aisles, levels, slots and distances. Once their numbers are read, a
-rack, a distance and a range of names are each proved to be refused for their size just if they go
-over the limit.
+**It isn't proved that numbers are found whenever they exist.** If the search gives up, it says so and
+writes nothing. With two digits, ordinary racks that have slots already count as crowded, and it can
+give up on replacing a few of their labels, or on adding some among installed ones. Without slots, it
+may give up when racks have over 20 levels or `nearby` is wide. With three digits, it may when `nearby`
+is very wide, such as 15 bays and 15 levels.
+
+These are proved of barcodes:
+- Each label has its whole code in print, and one barcode. With `full`, the barcode is made from the
+  whole code. With `compact`, it's made from just the letters and digits, in the same order and case.
+- With `compact`, `write` saves nothing if a new label's barcode would be empty, or the same as another
+  location's compact one, even if case is ignored. It gives those reasons only when they're true.
+
+These are proved of tunnels and limits:
+- A tunnel that gives slots is refused. Any other that gives its bays and begins at the floor is
+  accepted just if there's a rack in or over it.
+- A layout that's accepted is within the limits on spaces, aisles, levels, slots and distances.
+- A rack, a distance or a range of names is refused for its size just if it goes over the limit.
 
 The proofs begin after the text is read, and end before the files' text is put together. They're about
-runs that finish, so they don't rule out a crash, or running out of memory. That each name, and the
-text in a pattern, has only the characters allowed is checked as it's read, on every run, and the
-proof about ZPL relies on that.
+runs that finish, so they don't rule out a crash, or running out of memory. The proof about ZPL relies
+on names and patterns having only the characters allowed, which is checked on every run.
 
 These are only tested, mostly against a plain model on generated layouts:
-- Reading the layout and the installed labels: which aisles, bays, levels and slots a line's words
-  name, the pattern, the settings, and which other mistakes are refused. That includes a line whose
-  names are too many only when its words are added up.
+- Reading the layout: which aisles, bays, levels and slots a line's words name, the pattern, the
+  settings, and which other mistakes are refused. That includes a tunnel whose line comes before its
+  rack's, and a line whose names are too many only when its words are added up.
+- Reading the installed labels, and that no row or file of them is skipped.
 - Which differences in a cell are ignored, and that import.csv reads back as it was written.
-- The text of the files: that labels and import file agree with the list, that high shelves get their
-  arrows, and that a rewound roll is printed backward.
+- The text of the files: that the labels, their barcodes and the import file agree with the list, that
+  high shelves get their arrows, and that a rewound roll is printed backward.
 - That a label's parts fit on the stock at 203 and 300 dpi, that a compact barcode's bars are sized and
   centered as a full one's of that length are, and that a code that's too long is refused. The ZPL
   hasn't been tried on a real printer, so print and scan one label first.
-- That numbers are found where it's more crowded than the proof covers.
+- That numbers are found in crowded racks, on a few examples.
 - The words of a refusal, and its advice.
 - Keeping sound-alikes and shared digits apart. That search isn't exhaustive either, so in crowded
   racks a few slots may share a digit though another numbering would avoid it.
