@@ -84,3 +84,73 @@ I tried the gaps that README.md and NOTES.md name. These could hurt a user:
   Also 100,000 `rack` lines, 2,000 tunnels and `nearby bays 10000 levels 2`.
 
 No printer or scanner was at hand, so the ZPL was only read.
+
+## 2027-01-07, a second look
+
+The program is the same as above. I looked where that review didn't.
+
+### Bug: shelves with many slots take minutes, and can then be refused though numbers exist
+Nothing wrong is written. It takes about 26 slots to a beam, as on small-parts shelving with bins A to
+Z, so pallet racks aren't affected. README.md warns of slowness only at thousands of slots, and of
+giving up with three digits only when `nearby` is very wide. Both cases have the default `nearby`, and
+no installed labels.
+
+**1. Five minutes, and then a refusal.** Run `racklabels write bins.layout --out bins` on this:
+
+    aisles 01-12
+    levels A-F
+    slots A-Z
+    digits 3
+    pattern {aisle}-{bay:2}-{level}-{slot}
+    rack bays 1-60
+
+- **Right:** 112,320 new labels, in seconds.
+- **Seen:** no output for 5 minutes 33 seconds, and then exit 1,
+  `found no check number for 12-26-D-Y that's clear of its neighbors`. With 20 slots, `list` succeeds
+  in 11 seconds, and with 25 in 40.
+
+**2. Nearly five minutes for two aisles.** Change that to `aisles 01-02`, `slots 1-27` and
+`rack bays 1-20`.
+
+- **Right:** 6,480 new labels, in seconds.
+- **Seen:** it writes them after 4 minutes 42 seconds. With 20 slots it takes under a second, and with
+  26 about 20. With 28, for which there really are too few numbers, the refusal takes 28 seconds.
+
+Both layouts have a numbering. List the 540 numbers from 100 to 999 that are no less than their own
+reverse. Counting everything from 0, give each location the one at
+`((aisle + 3 * (bay / 2) + level) % 9 * 2 + bay % 2) * slots + slot`, where `/` rounds down. The program
+accepts all of those as installed, in 3 seconds for the first layout and 0.1 for the second.
+
+### For the owner to decide
+- **rolls.csv is accepted in place of import.csv.** It has only that run's new labels. I added 30
+  locations to 301, and then passed the second run's rolls.csv. All 301 were printed again, 14 of them
+  with other numbers, and only the summary's counts showed it. It also has no `from_front`, so a change
+  to `numbering per-side` that import.csv would refuse goes through. So does one with an import.csv
+  whose column has been renamed `From Front`.
+- **An aisle can be left with no labels, without a word.** With `aisles 01-03 07 04-06`,
+  `rack aisles 01-07` leaves out 04 to 06. An area's range takes the names that stand between its ends,
+  which README.md doesn't say.
+- **Bays numbered up one side and back down the other can't be described.** The likely try is accepted:
+  `numbering per-side`, `rack side left bays 1-30` and `rack side right bays 31-60`. The sides are then
+  taken not to face each other. In 12 aisles of six levels, 26 pairs that really do, such as 01-24-C and
+  01-37-C, get the same number.
+- **Sound-alikes can be side by side on a beam.** In three.layout above, 03-14-E-3 has 15 and 03-14-E-2
+  has 50. Five pairs of touching slots sound alike there, and none do with `digits 3` on the default
+  `nearby`.
+- **A new client gets the last client's numbers** if only the pattern changes, so pickers may know them
+  by heart. Should README.md advise a new `seed` for each client?
+- **An empty `--out` folder loses its group's permissions.** One with mode 2775 came back as 755.
+
+### What else I tried, and found no bug in
+- 200 seeds on 12 aisles of 60 bays and six levels, with two slots, and with three and
+  `nearby bays 2 levels 1`, both `odd-left` and `per-side`. All got numbers. So did 20 seeds on taller
+  racks: up to 24 levels without slots, 11 with two and 8 with three.
+- Without slots, on 6 to 20 levels: closing a tunnel, and adding a bay, a side or a level among
+  installed labels.
+- Counting shared digits and sound-alikes in eight sites. No touching slots shared a digit, and those
+  without slots or with `digits 3` had neither.
+- Odd ranges of names, a code that ends like a check number, no-break spaces, a layout from a pipe,
+  and `--out` with a trailing slash, `..` or a linked parent. Installed files that overlap, are empty or
+  are joined end to end.
+- 200,000 `installed` lines, 200,000 moved labels, 20,000 `rack` lines with 20,000 `missing` lines, and
+  12,960 rolls of one label. Each took under 2 seconds.
