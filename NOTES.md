@@ -1,11 +1,7 @@
 # Notes
 
 ## Open questions
-- **Is it right to refuse compact barcodes that two locations would share?** The ticket doesn't say
-  what to do when 1-11-A and 11-1-A would both scan as 111A. A scanner takes the barcode for the code,
-  so that breaks rule 2, and `write` refuses it. `list` shows no barcodes, and accepts it. So does
-  `write` if both labels are installed already, since it prints neither, and they may have full
-  barcodes.
+None.
 
 ## Rules that must always hold
 1. Every real location gets exactly one label, and a missing space or a tunnel gets none. With a
@@ -53,7 +49,8 @@
 - `write` refuses a code of over 31 characters, even if its barcode is compact and shorter. With
   `barcode compact`, it also refuses one that has no letter or digit. Neither applies to an installed
   label, which isn't printed.
-- Compact barcodes that differ only in case count as the same, as codes do.
+- Compact barcodes that differ only in case count as the same, as codes do. `list` shows no barcodes,
+  so it accepts a layout whose compact ones would be shared.
 - A `missing` line that touches no rack is refused as a likely slip. So is a tunnel with no rack in
   or over it, and a layout that has no locations left.
 - `write` never replaces a folder that has anything in it. It also refuses `.`, a link to a folder,
