@@ -136,6 +136,24 @@ test "the import file has every location, and can be given back as the installed
   })
 }
 
+const not_the_import_file = "this has the columns 'roll' and 'position', so it's a rolls.csv, "
+  + "which has only one run's new labels: pass import.csv instead"
+
+test "an extension's rolls.csv is refused as the installed labels" with scenarios {
+  site = "aisles 01-04\nlevels A-E\n" + `pattern {aisle}-{bay:2}-{level}`
+  with_tool(() => {
+    write_file("layout", "{site}\nrack bays 1-20")
+    expect run_command("write layout --out first").exit_code == 0
+    write_file("layout", "{site}\nrack bays 1-22")
+    expect run_command("write layout --installed first/import.csv --out second").exit_code == 0
+
+    refused = refusal(1, "second/rolls.csv: {not_the_import_file}")
+    expect run_command("write layout --installed second/rolls.csv --out third") == refused
+    expect read_file("third/import.csv") is none
+    expect run_command("list layout --installed second/rolls.csv") == refused
+  })
+}
+
 test "from_front counts the bays of one side, whether or not they have racks" with scenarios {
   (numbering, expected) = each(("odd-left", "2 2"), ("odd-right", "2 2"), ("per-side", "3 3 4 4"))
   with_tool(() => {
