@@ -1,3 +1,4 @@
+import random
 import ./naming { Name, Naming }
 
 test agree {
@@ -42,4 +43,29 @@ test "a row's slot counts only if the layout has slots" {
   text = "location,check,level,Slot\nX,12,A, 01 \nY,34,B,"
   expect whereabouts(text, ["1", "2"]) == ["level=A slot=01", "level=B"]
   expect whereabouts(text) == ["level=A", "level=B"]
+}
+
+table Heading   | text: Str       | means: Str {
+  roll          | "roll"          | "roll"
+  capital_roll  | " Roll"         | "roll"
+  position      | "position"      | "position"
+  loud_position | "POSITION "     | "position"
+  rolls         | "rolls"         | "nothing"
+  roll_position | "roll position" | "nothing"
+}
+
+test "a file is taken for rolls.csv just if it has both of its columns, with or without rows" (
+  headings: Set<Heading>,
+  seed: u8,
+) {
+  var names = headings.map(heading => "{heading.text}") + ["location", "check"]
+  var rng = random.new(seed)
+  rng.shuffle(edit names)
+  row = each("", names.map(_ => "12").join(","))
+  text = "{names.join(",")}\n{row}"
+  if ["roll", "position"].all(word => headings.any(heading => heading.means == word)) {
+    expect whereabouts(text) fails BadFile { message } and message.contains("pass import.csv")
+  } else {
+    expect whereabouts(text).size == row.lines().size
+  }
 }

@@ -710,6 +710,28 @@ test "every file matches the model, before and after some labels are installed" 
   check_two_runs(warehouse.without_slips(), one_in)
 }
 
+test "any file from a run is refused as the installed labels, or else keeps all that are up" (
+  generated: Warehouse,
+  one_in: model.Count,
+) with scenarios {
+  set_time_limit(120s)
+  warehouse = generated.without_slips()
+  spots = warehouse.walk()
+  if spots.is_empty() { return }
+  with_tool(() => {
+    write_file("layout", warehouse.layout())
+    expect run_command("write layout --out first").exit_code == 0
+    rows = (read_file("first/import.csv") else "").lines().map(line => "{line}")
+    write_file("kept", rows.chunks(one_in).map(some_rows => "{some_rows[0]}").join("\n"))
+    expect run_command("write layout --installed kept --out second").exit_code == 0
+
+    for file in ["import.csv", "rolls.csv"] {
+      again = run_command("list layout --installed second/{file}")
+      expect again.exit_code == 1 or again.stdout.count("installed") == spots.size
+    }
+  })
+}
+
 // Generated warehouses tend to be small, so this one is as full as the model allows. Its last bays
 // begin above a tunnel.
 fn full_warehouse(numbering: model.Numbering) -> Warehouse {
