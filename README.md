@@ -28,6 +28,9 @@ locations get labels. To replace a label, or take out its location, delete its r
 exit code is 1 if the layout or an installed label is refused, 2 for a wrong command line or a file
 that can't be read, and 3 if the folder, the list or the summary can't be written.
 
+rolls.csv won't do in place of import.csv, since it has only one run's new labels. So a file that has
+both the columns `roll` and `position`, in any case, is refused, even if it has no rows.
+
 If the file has any of the columns `aisle`, `side`, `bay`, `level`, `slot` and `from_front`, each such
 cell has to agree with the location that the row's code names today. Case, spaces around the cell and
 a number's leading zeros are ignored, and a blank cell says nothing. With no `slots` line, the column

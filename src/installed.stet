@@ -175,6 +175,13 @@ pub fn parse(text: Str, naming: Naming) -> List<Label> {
   var labels = List<Label>()
   var rows = csv.named_reader(text, ',') catch e { fail BadFile { message: "{e}" } }
   rows.rename_columns(name => name.trim()) catch e { fail BadFile { message: "{e}" } }
+  if is_roll_sheet(rows.names) {
+    fail BadFile {
+      message: "this has the columns 'roll' and 'position', so it's a rolls.csv, "
+        + "which has only one run's new labels: pass import.csv instead",
+    }
+  }
+
   if not rows.names.has("location") or not rows.names.has("check") {
     fail BadFile { message: "the first line has to name the columns 'location' and 'check'" }
   }
@@ -199,6 +206,11 @@ pub fn parse(text: Str, naming: Naming) -> List<Label> {
   }
 
   labels
+}
+
+// rolls.csv has codes and numbers too, but leaves out the labels that were up before its run.
+fn is_roll_sheet(columns: [Text]) -> Bool {
+  ["roll", "position"].all(name => columns.any(column => column.equals_no_case_ascii(name)))
 }
 
 fn read_whereabouts(row: [Text], columns: [Column?]) -> List<Cell> {
