@@ -567,6 +567,26 @@ test "a layout that's too large is refused with its line, and writes nothing" wi
   })
 }
 
+test "a range that leaves out one of its aisles is refused with its line, and writes nothing"
+    with scenarios {
+  site = "aisles 01-03 07 04-06\nlevels A\n" + `pattern {aisle}-{bay:2}-{level}`
+  refused = refusal(
+    1,
+    "layout:4: '01-07' leaves out aisle 04, which isn't between its ends on the 'aisles' line",
+  )
+  with_tool(() => {
+    write_file("layout", "{site}\nrack aisles 01-07 bays 1-2")
+    expect run_command("list layout") == refused
+    expect run_command("write layout --out labels") == refused
+    expect read_file("labels/import.csv") is none
+
+    write_file("layout", "{site}\nrack aisles 01-06 bays 1-2")
+    expect run_command("write layout --out labels") == CommandResult {
+      stdout: "14 locations: 14 new labels on 7 rolls, and 0 already installed\n",
+    }
+  })
+}
+
 test "whatever fails, the folder is whole or isn't there" with scenarios {
   with_tool(() => check_all_or_nothing("write layout --out labels"))
 }
