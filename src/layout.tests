@@ -1,3 +1,4 @@
+import random
 import ./board { Nearby }
 import ./checks
 import ./model
@@ -182,6 +183,58 @@ test "numbers that differ only in leading zeros are named twice" {
     ("P1 P01", "accepted"),
   )
   expect refusal("{keyword} {names}\n{others}\npattern X\nrack bay 1") == outcome
+}
+
+table Counting | names: Str {
+  padded       | "07 08 09 10 11"
+  unpadded     | "8 9 10 11 12"
+  prefixed     | "P8 P9 P10 P11 P12"
+  lettered     | "AA AB AC AD AE"
+  with_gaps    | "10 20 30 40 50"
+}
+
+type Rank = Int where 0 <= it <= 4
+
+test "in any order of aisles, an area has each that its range counts, or is refused for one" (
+  counting: Counting,
+  from: Rank,
+  to: Rank,
+  seed: u8,
+) {
+  keyword = each(Keyword.rack, Keyword.missing, Keyword.tunnel)
+  names = counting.names.words().map(name => "{name}")
+  var order = names + ["Dock"], rng = random.new(seed)
+  rng.shuffle(edit order)
+  ends = [from, to].filter_map(rank => order.find(names[rank])).sorted()
+  between = order[ends[0]..ends[1] + 1]
+  left_out = names[min(from, to)..max(from, to) + 1].filter(name => not between.has(name))
+
+  range = "{names[from]}-{names[to]}"
+  text = "{keyword.name} aisles {range} bay 1 level A\n"
+    + "aisles {order.join(" ")}\nlevels A\npattern X\nrack bay {if keyword == :rack { 2 } else { 1 }}"
+  if left_out.is_empty() {
+    read = parse(text).racks
+    block = (read.missing + read.tunnels + read.built)[0]
+    expect order[block.aisles.start..block.aisles.end] == between
+  } else {
+    expect left_out.any(name => refusal(text).starts_with("1: '{range}' leaves out aisle {name},"))
+  }
+}
+
+test "a range of aisles may leave out a name that it wouldn't give on the 'aisles' line" {
+  (aisles, range) = each(
+    ("01 03 2", "01-03"),
+    ("A C b", "A-C"),
+    ("1 3 P2", "1-3"),
+    ("Dock 03 02", "Dock-03"),
+    ("1 2000000000 Dock", "1-2000000000"),
+  )
+  expect refusal("aisles {aisles}\nlevels A\npattern X\nrack aisles {range} bay 1") == "accepted"
+}
+
+test "a range of levels or slots may leave out a name that it counts" {
+  site = "aisles 1\nlevels A C B\nslots 1 3 2\npattern X\n"
+  expect parse("{site}rack bay 1 levels A-C slots 1-3").spaces == 4
 }
 
 const too_many_spaces =
