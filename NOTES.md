@@ -51,6 +51,8 @@ None.
   label, which isn't printed.
 - Compact barcodes that differ only in case count as the same, as codes do. `list` shows no barcodes,
   so it accepts a layout whose compact ones would be shared.
+- An area's range that the `aisles` line would refuse, such as `Dock-03` or one that counts over 10,000
+  names, takes the aisles between its ends. It's never refused for leaving one out.
 - A `missing` line that touches no rack is refused as a likely slip. So is a tunnel with no rack in
   or over it, and a layout that has no locations left.
 - `write` never replaces a folder that has anything in it. It also refuses `.`, a link to a folder,

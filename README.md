@@ -84,6 +84,11 @@ Lines can be in any order, and the first four of these are required.
 An AREA is any of `aisles 01-03`, `side left`, `bays 9-10`, `levels A-B` and `slots 1-2`, each with
 one value or a range. It takes all of what it doesn't mention.
 
+A range of aisles, levels or slots takes the names that stand between its ends, on the line that names
+them. So with `aisles 01-03 07 04-06`, the area `aisles 01-06` takes all seven. A range of aisles is
+refused if it leaves out an aisle that the same range would give on the `aisles` line, as `01-07` would
+leave out 04 to 06 here.
+
 A layout that's over one of these **limits** is refused at once, with the line that takes it over:
 - The `rack` lines may describe 2,000,000 spaces in all. Each line's spaces count in full, before
   missing spaces and tunnels, even where lines overlap. Each slot is a space.

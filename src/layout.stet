@@ -293,9 +293,7 @@ fn read_area(words: [Text], names: Naming) -> Area {
   for pair in words.chunks(2) {
     [part, value] = pair else fail expected("a value after '{pair[0]}'")
     match part {
-      "aisle" | "aisles" if area.aisles is none => {
-        area.aisles = read_span(value, names.aisles, "aisles")
-      }
+      "aisle" | "aisles" if area.aisles is none => area.aisles = read_aisles(value, names.aisles)
       "side" if area.side is none => {
         area.side = Side.from_name(value) else fail expected("left or right after 'side'")
       }
@@ -315,6 +313,31 @@ fn read_area(words: [Text], names: Naming) -> Area {
   }
 
   area
+}
+
+// If the aisles don't stand in counting order, one that a range counts may not be between its ends.
+fn read_aisles(word: Str, aisles: [Name]) -> Span {
+  // A range is refused just if it leaves out an aisle that it would give on the `aisles` line.
+  claim if read_span(word, aisles, "aisles") returns span {
+    (fails or result == span)
+      and fails == any aisle in aisles {
+        naming.expand_names(word) returns given
+          and given.has(aisle)
+          and not aisles[span.start..span.end].has(aisle)
+      }
+  }
+
+  between = read_span(word, aisles, "aisles")
+
+  // A range that the `aisles` line would refuse, such as Dock-03, gives no names there.
+  counted = naming.expand_names(word) catch Mistake { .. } { return between }
+  left_out = Set.of(counted).difference(Set.of(aisles[between.start..between.end]))
+  if not left_out.is_empty() and aisles.first_where(name => left_out.has(name)) is some(aisle) {
+    reason = "which isn't between its ends on the 'aisles' line"
+    fail Mistake { message: "'{word}' leaves out aisle {aisle}, {reason}" }
+  }
+
+  between
 }
 
 // Reads one name, or a range of all that stand between two names.
