@@ -237,6 +237,34 @@ test "a range of levels or slots may leave out a name that it counts" {
   expect parse("{site}rack bay 1 levels A-C slots 1-3").spaces == 4
 }
 
+test "an aisle is refused just if one side's rack lines all lie past the other's" (
+  generated: model.Warehouse,
+  left: model.Area,
+  right: model.Area,
+) {
+  // Few generated aisles are staggered, unless their racks are on one side each.
+  sides = [model.Area { ..left, is_left: true }, model.Area { ..right, is_left: false }]
+  warehouse = model.Warehouse {
+    ..generated,
+    numbering: each(model.Numbering.all),
+    racks: generated.racks.first_items(each(0, 1, 3)) + sides,
+  }.without_stray_lines()
+
+  said = refusal(warehouse.layout())
+  if warehouse.staggered_aisles().first() is some(aisle) {
+    expect said.starts_with("0: in aisle {aisle}, every bay on one side is higher")
+    mended = warehouse.without_slips()
+    expect refusal(mended.layout()) == "accepted" and mended.walk() == warehouse.walk()
+  } else {
+    expect said == "accepted"
+  }
+}
+
+test "sides that take turns along an aisle are accepted, though no two bays face" {
+  racks = "rack side left bay 1\nrack side right bay 2\nrack side left bay 3"
+  expect refusal("{start}numbering per-side\n{racks}") == "accepted"
+}
+
 const too_many_spaces =
   "the 'rack' lines can describe 2,000,000 spaces in all, and this one takes them over"
 

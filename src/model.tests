@@ -156,9 +156,49 @@ fn Gap.affects(self, spot: Spot) -> Bool {
   @area().has(if self is :tunnel(_, _) { Spot { ..spot, level: 1 } } else { spot })
 }
 
+// With `per-side`, the aisles where every bay on one side is higher than every bay on the other.
+pub fn Warehouse.staggered_aisles(self) -> List<Count> {
+  built = @all_spots().filter(spot => @racks.any(rack => rack.has(spot)))
+  List.filled_by(@aisles, at => Count(at + 1)).filter(aisle => {
+    left = built.filter(spot => spot.aisle == aisle and spot.is_left)
+    right = built.filter(spot => spot.aisle == aisle and not spot.is_left)
+    @numbering == :per_side
+      and not left.is_empty()
+      and not right.is_empty()
+      and (are_all_higher(left, right) or are_all_higher(right, left))
+  })
+}
+
+fn are_all_higher(these: [Spot], those: [Spot]) -> Bool {
+  these.all(one => those.all(other => one.bay > other.bay))
+}
+
+// A staggered aisle keeps its spots, and is written as README.md says: a rack line makes its sides
+// overlap, and a missing line takes that rack out again.
+pub fn Warehouse.without_slips(self) -> Warehouse {
+  var mended = @without_stray_lines()
+  for aisle in mended.staggered_aisles() {
+    front = @all_spots()
+      .first_where(spot => spot.aisle == aisle and mended.racks.any(rack => rack.has(spot)))
+      else panic("a staggered aisle has racks")
+    across = Area {
+      aisles: (aisle, aisle),
+      is_left: not front.is_left,
+      bays: (front.bay, front.bay),
+      levels: none,
+      slots: none,
+    }
+
+    mended.racks.push(across)
+    mended.gaps.push(:missing(across))
+  }
+
+  mended
+}
+
 // The program refuses a rack whose bay is on the other side, and a gap that affects no rack. Those
 // have their own tests, as do slots that are too crowded for two digits.
-pub fn Warehouse.without_slips(self) -> Warehouse {
+pub fn Warehouse.without_stray_lines(self) -> Warehouse {
   spots = @all_spots()
   racks = @racks.map(rack => {
     area = rack.within(self)
