@@ -89,6 +89,16 @@ them. So with `aisles 01-03 07 04-06`, the area `aisles 01-06` takes all seven. 
 refused if it leaves out an aisle that the same range would give on the `aisles` line, as `01-07` would
 leave out 04 to 06 here.
 
+**Bays that are numbered up one side and back down the other aren't supported.** With `per-side`, both
+sides count from the front. So an aisle that has racks on both sides is refused if every bay on one side
+is higher than every bay on the other. That goes by the `rack` lines, before missing spaces and tunnels.
+An aisle that's truly staggered takes overlapping `rack` lines and a `missing` line:
+
+    numbering per-side
+    rack side left bays 1-30
+    rack side right bays 30-60
+    missing side right bay 30
+
 A layout that's over one of these **limits** is refused at once, with the line that takes it over:
 - The `rack` lines may describe 2,000,000 spaces in all. Each line's spaces count in full, before
   missing spaces and tunnels, even where lines overlap. Each slot is a space.
@@ -185,7 +195,12 @@ These are proved of barcodes:
 - With `compact`, `write` saves nothing if a new label's barcode would be empty, or the same as another
   location's compact one, even if case is ignored. It gives those reasons only when they're true.
 
-These are proved of tunnels and limits:
+These are proved of areas and limits:
+- A range between two of the layout's aisles is refused just if it leaves out an aisle that it would
+  give on the `aisles` line. Which names it gives there, and which stand between its ends, is only
+  tested.
+- Once its lines are read, a layout is refused just if it has `per-side`, and an aisle whose racks on
+  one side all lie past those on the other.
 - A tunnel that gives slots is refused. Any other that gives its bays and begins at the floor is
   accepted just if there's a rack in or over it.
 - A layout that's accepted is within the limits on spaces, aisles, levels, slots and distances.

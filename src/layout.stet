@@ -22,7 +22,7 @@ pub data Layout {
   installed: List<installed.Label> = [],
 }
 
-// `line` is none if the mistake is something that the file leaves out.
+// `line` is none if the mistake is something that the file leaves out, or isn't on any one line.
 pub data LayoutError { line: Int?, message: Text }
 
 table Keyword | can_repeat: Bool {
@@ -65,6 +65,7 @@ pub fn parse(text: Str) -> Layout {
   // The racks, missing spaces and tunnels are just what their lines describe, in any order.
   claim if succeeds { has_areas_of(result, read_lines(text)) }
   claim if succeeds { result.is_within_limits() }
+  claim if succeeds { not result.may_be_numbered_around() }
 
   lines = read_lines(text)
   for needed in [Keyword.aisles, :levels, :pattern, :rack] {
@@ -81,7 +82,26 @@ pub fn parse(text: Str) -> Layout {
     layout.apply(line) catch Mistake { message } { fail LayoutError { line: line.number, message } }
   }
 
+  layout.check_sides()
   layout
+}
+
+// Bays that go up one side and back down the other look like a staggered aisle. Those that face
+// each other would be taken to be far apart, and could get the same number.
+spec fn Layout.may_be_numbered_around(self) -> Bool {
+  @naming.numbering == :per_side and any aisle: Size { @racks.is_staggered(aisle) }
+}
+
+fn Layout.check_sides(self) {
+  claim fails == @may_be_numbered_around()
+
+  if @naming.numbering == :per_side and @racks.first_staggered_aisle() is some(aisle) {
+    fail LayoutError {
+      line: none,
+      message: "in aisle {@naming.aisles[aisle]}, every bay on one side is higher than every bay "
+        + "on the other, but with 'per-side' both sides count from the front",
+    }
+  }
 }
 
 spec fn Layout.is_within_limits(self) -> Bool {

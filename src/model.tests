@@ -179,7 +179,7 @@ pub fn Warehouse.without_slips(self) -> Warehouse {
   var mended = @without_stray_lines()
   for aisle in mended.staggered_aisles() {
     front = @all_spots()
-      .first_where(spot => spot.aisle == aisle and mended.racks.any(rack => rack.has(spot)))
+        .first_where(spot => spot.aisle == aisle and mended.racks.any(rack => rack.has(spot)))
       else panic("a staggered aisle has racks")
     across = Area {
       aisles: (aisle, aisle),

@@ -24,6 +24,12 @@ fn Span.overlap(self, other: Span) -> Span? {
   if common.start < common.end { common } else { none }
 }
 
+fn Span.is_clear_of(self, other: Span) -> Bool { @start >= other.end or other.start >= @end }
+
+fn Span.stretched_over(self, other: Span) -> Span {
+  Span { start: min(@start, other.start), end: max(@end, other.end) }
+}
+
 // A box of places on one side of some aisles.
 pub data Block {
   aisles: Span,
@@ -156,6 +162,67 @@ fn Racks.real_places(self) -> Set<Place> {
 
   // A gap is cut to the racks first, since one that doesn't give its bays has no end.
   places_in(@built).difference(places_in(@built_parts(@missing + @tunnels)))
+}
+
+spec fn Block.is_along(self, aisle: Int, side: Side) -> Bool {
+  @aisles.has(aisle) and @side == side
+}
+
+// Whether the aisle has racks on both sides, and all those on the `far` side lie past all the
+// others. Missing spaces and tunnels don't count.
+spec fn Racks.lie_past(self, aisle: Int, far: Side, near: Side) -> Bool {
+  @built.any(block => block.is_along(aisle, far))
+    and @built.any(block => block.is_along(aisle, near))
+    and every a in @built {
+      every b in @built {
+        if a.is_along(aisle, far) and b.is_along(aisle, near) { a.depths.start >= b.depths.end }
+      }
+    }
+}
+
+pub spec fn Racks.is_staggered(self, aisle: Int) -> Bool {
+  @lie_past(aisle, :left, :right) or @lie_past(aisle, :right, :left)
+}
+
+pub fn Racks.first_staggered_aisle(self) -> Size? {
+  claim if result is some(aisle) {
+    @is_staggered(aisle)
+  } else {
+    every aisle: Size { not @is_staggered(aisle) }
+  }
+
+  (left, right) = (@depths_by_aisle(:left), @depths_by_aisle(:right))
+  left.keys()
+    .filter(aisle => right.get(aisle) is some(across) and left[aisle].is_clear_of(across))
+    .min()
+}
+
+// Returns the depths from the first rack to the last, for each aisle that has any on this side.
+fn Racks.depths_by_aisle(self, side: Side) -> Map<Size, Span> {
+  claim every block in @built {
+    every aisle: Size {
+      if block.is_along(aisle, side) {
+        result.get(aisle) is some(all)
+          and all.start <= block.depths.start
+          and block.depths.end <= all.end
+      }
+    }
+  }
+
+  claim every aisle, all in result {
+    @built.any(block => block.is_along(aisle, side) and block.depths.start == all.start)
+      and @built.any(block => block.is_along(aisle, side) and block.depths.end == all.end)
+  }
+
+  var depths = Map<Size, Span>()
+  for block in @built {
+    if block.side != side { continue }
+    for aisle in block.aisles.start..block.aisles.end {
+      depths[aisle] = block.depths.stretched_over(depths.get(aisle) else block.depths)
+    }
+  }
+
+  depths
 }
 
 // A snake goes up one aisle and back down the next. One way goes up every aisle from the front.
