@@ -371,6 +371,56 @@ test "a large site gets numbers with two slots, and is told what to choose for t
   })
 }
 
+const six_levels = "levels A-F\n" + `pattern {aisle}-{bay:2}-{level}-{slot}`
+
+test "a tunnel can be closed in a large site with two slots" with scenarios {
+  set_time_limit(120s)
+  closed = "{six_levels}\naisles 01-12\nslots 1-2\nrack bays 1-60"
+  with_tool(() => {
+    write_file("layout", "{closed}\ntunnel bays 29-32 levels A-B")
+    expect run_command("write layout --out first").exit_code == 0
+
+    write_file("layout", closed)
+    expect run_command("write layout --installed first/import.csv --out second") == CommandResult {
+      stdout: "8,640 locations: 192 new labels on 12 rolls, and 8,448 already installed\n",
+    }
+  })
+}
+
+test "a bay's labels can be replaced among crowded ones with three slots" with scenarios {
+  racks = "aisles 11-12\nslots 1-3\nrack aisle 11 bays 7-8\nrack aisle 12 bays 3-12"
+
+  // Each line has a bay's numbers, from A-1 to F-3. Bay 12-08 has none.
+  bays = """
+    11-07  92 11 93  35 26 55  23 82 63  18 90 76  40 57 41  83 98 70
+    11-08  74 87 44  17 49 10  31 97 46  84 25 69  77 99 88  56 34 51
+    12-03  82 49 31  40 35 62  87 60 88  42 99 52  55 71 65  66 14 32
+    12-04  10 58 20  77 96 79  44 73 16  11 27 50  33 12 47  45 70 83
+    12-05  74 60 56  21 18 93  54 20 75  97 84 67  44 37 40  10 43 98
+    12-06  92 33 87  36 42 50  83 19 71  22 30 23  88 96 68  59 64 51
+    12-07  37 22 19  72 30 84  89 41 33  53 70 46  92 28 81  85 61 52
+    12-09  64 53 98  51 66 59  96 77 60  11 62 31  65 54 49  70 47 30
+    12-10  71 20 76  32 43 82  25 92 44  80 58 87  91 83 21  84 99 55
+    12-11  36 77 10  80 93 88  55 19 42  76 20 74  33 71 23  51 22 64
+    12-12  62 94 65  21 57 79  73 38 81  48 61 99  86 14 40  35 98 11
+    """
+  var kept = "location,check\n"
+  for line in bays.lines() {
+    words = line.words().list()
+    for at, check in words[1..] {
+      kept.add("{words[0]}-{Char("ABCDEF"[at / 3])}-{at % 3 + 1},{check}\n")
+    }
+  }
+
+  with_tool(() => {
+    write_file("layout", "{six_levels}\n{racks}\nnearby bays 2 levels 1")
+    write_file("kept", kept)
+    expect run_command("write layout --installed kept --out bay") == CommandResult {
+      stdout: "216 locations: 18 new labels on 1 roll, and 198 already installed\n",
+    }
+  })
+}
+
 test "a label whose code now names another slot is refused" with scenarios {
   both = "slot 2 in its file, but slot 1 in the layout"
   with_tool(() => {
