@@ -129,6 +129,38 @@ test "new labels make room for each other among crowded installed ones" {
   }
 }
 
+type Percent = Int where 0 <= it <= 100
+
+// The numbers that were taken down still fit, so there's always a way. These racks are about as
+// crowded as two digits allow.
+test "whichever labels are taken down, they can be replaced" (seed: u8, taken_down: Percent) {
+  set_time_limit(120s)
+  (levels, slots, nearby) = each((8, 3, Nearby { bays: 2, levels: 1 }), (11, 2, Nearby {}))
+  places = warehouse(2, 10, levels, slots)
+  rules = Rules { nearby, seed }
+  var installed = Board.new(nearby), rng = random.new(seed)
+  for place, check in numbers(places, rules) {
+    if rng.below(100) >= taken_down { installed.put(place, check) }
+  }
+
+  expect fill(installed, places, rules).checks.size == places.size
+}
+
+test "any one bay's labels can be replaced in twelve aisles with three slots" {
+  set_time_limit(120s)
+  places = warehouse(12, 30, 6, 3)
+  rules = Rules { nearby: Nearby { bays: 2, levels: 1 } }
+  first = numbers(places, rules)
+  for bay in places.chunks(6 * 3) {
+    var installed = Board.new(rules.nearby)
+    for place, check in first {
+      if not bay.has(place) { installed.put(place, check) }
+    }
+
+    expect fill(installed, places, rules).checks.size == places.size
+  }
+}
+
 test "a place whose installed neighbors leave it no number is refused, and they aren't moved" {
   var installed = Board.new(Nearby {})
   for place, check in numbers(warehouse(1, 1, 27), Rules {}) { installed.put(place, check) }

@@ -19,3 +19,20 @@ test "$(cat labels/import.csv labels/roll-*.zpl labels/rolls.csv | cksum)" = '30
 echo 'barcode full' >> layout
 "$PROGRAM" write layout --out full
 diff -r labels full
+
+# Up to three slots have to keep their numbers too, however the search is improved. Here places have
+# to take numbers from each other, both at first and among installed labels.
+cat > layout <<'END'
+aisles 01-12
+levels A-F
+slots 1-3
+nearby bays 2 levels 1
+pattern {aisle}-{bay:2}-{level}-{slot}
+rack bays 1-60
+END
+
+"$PROGRAM" write layout --out slots
+test "$(cat slots/import.csv slots/roll-*.zpl slots/rolls.csv | cksum)" = '894328865 5640473'
+grep -v ,left, slots/import.csv > kept
+"$PROGRAM" write layout --installed kept --out left
+test "$(cat left/import.csv left/roll-*.zpl left/rolls.csv | cksum)" = '351502800 3112609'
