@@ -109,7 +109,12 @@ proof fn hemming_takes_a_crowd(board: Board, place: Place, pool: [Check]) {
   prove is_crowd(crowd, place, board.nearby, pool.size)
 }
 
-const max_moves = 2000
+// How many numbers may be given out to settle one place.
+const max_moves = 4000
+
+// The first moves don't count who was displaced, since that would change the numbers that a layout
+// has always had.
+const plain_moves = 2000
 
 // Numbers one place. In a crowded spot, it takes a number from neighbors whose labels are new, and
 // then numbers those again in the same way.
@@ -134,7 +139,7 @@ fn settle(
     stuck.place == place and is_hemmed_in(old board, place, pool)
   }
 
-  var waiting: List<Place> = [place], moves = 0
+  var waiting: List<Place> = [place], moves = 0, times_displaced = Map<Place, Int>()
   while waiting.pop() is some(next) {
     invariant board.nearby == old board.nearby and keeps(board, installed)
     invariant adds_only(board, installed, pool)
@@ -148,6 +153,7 @@ fn settle(
     invariant every had, _ in old board.checks { board.checks.has(had) or waiting.has(had) }
 
     if moves == max_moves { fail NoNumberLeft { place } }
+    if moves >= plain_moves { times_displaced.increment(next) }
 
     // The start shifts with each move, or two places would pass one number back and forth.
     from = (start + 37 * moves) % pool.size
@@ -156,7 +162,8 @@ fn settle(
     if choose(next, neighbors, pool, from, has_slots) is some(check) {
       board.put(next, check)
     } else {
-      taken = least_taken(neighbors, installed, pool, from) else fail NoNumberLeft { place }
+      taken = least_taken(neighbors, installed, pool, from, times_displaced)
+        else fail NoNumberLeft { place }
       waiting.append(board.displace(next, taken))
     }
   }
@@ -204,8 +211,16 @@ fn stands_apart(place: Place, check: Check, neighbors: [Neighbor]) -> Bool {
   not neighbors.any(each => touches(place, each.place) and check.shares_a_digit_with(each.check))
 }
 
-// Returns the number that clashes with the fewest neighbors, and with no installed one.
-fn least_taken(neighbors: [Neighbor], installed: Board, pool: [Check], start: Int) -> Check? {
+// Returns the number that clashes with the fewest neighbors, and with no installed one. A neighbor
+// counts for more each time that it's displaced. Otherwise a few places could pass the same numbers
+// around forever, and never disturb the one that has another to go to.
+fn least_taken(
+  neighbors: [Neighbor],
+  installed: Board,
+  pool: [Check],
+  start: Int,
+  times_displaced: Map<Place, Int>,
+) -> Check? {
   require 0 <= start < pool.size
   claim if result is some(check) {
     pool.has(check) and every each in neighbors {
@@ -217,7 +232,9 @@ fn least_taken(neighbors: [Neighbor], installed: Board, pool: [Check], start: In
   List
     .filled_by(pool.size, step => pool[(start + step) % pool.size])
     .filter(check => not fixed.any(each => check.clashes_with(each.check)))
-    .min_by(check => neighbors.count(each => check.clashes_with(each.check)))
+    .min_by(check => neighbors.sum(each => {
+      if check.clashes_with(each.check) { 1 + (times_displaced.get(each.place) else 0) } else { 0 }
+    }))
 }
 
 // Returns a number that clashes with no neighbor, and resembles as few as it can.
