@@ -161,6 +161,38 @@ test "any one bay's labels can be replaced in twelve aisles with three slots" {
   }
 }
 
+type Few = Int where 1 <= it <= 4
+type Height = Int where 1 <= it <= 8
+
+// Two digits make 54 numbers of which none clash, and three make 540. Each slot needs its own among
+// beams that are all near each other, which are those of one bay, those within `nearby`, or those
+// at one spot in two aisles.
+test "shelving gets numbers for as many slots as there's room for" (
+  depths: Few,
+  levels: Height,
+  near_bays: Few,
+  near_levels: Few,
+  length: spoken.Length,
+  seed: u8,
+) {
+  set_time_limit(120s)
+  beams = 2 * max(max(levels, 2), min(near_bays + 1, depths) * min(near_levels + 1, levels))
+  slots = (if length == 2 { 54 } else { 540 }) / beams
+  if slots <= 3 { return }
+  places = warehouse(2, depths, levels, slots)
+  rules = Rules { length, nearby: Nearby { bays: near_bays, levels: near_levels }, seed }
+  expect numbers(places, rules).size == places.size
+}
+
+test "in shelving with bins A to Z, no touching slots share a digit, and no neighbors sound alike" {
+  set_time_limit(120s)
+  board = fill(Board.new(Nearby {}), warehouse(2, 10, 6, 26), Rules { length: 3, seed: each(1, 2) })
+  expect shared_digits(board.checks) == 0
+  for place, check in board.checks {
+    expect not board.neighbors(place).any(neighbor => check.sounds_like(neighbor.check))
+  }
+}
+
 test "a place whose installed neighbors leave it no number is refused, and they aren't moved" {
   var installed = Board.new(Nearby {})
   for place, check in numbers(warehouse(1, 1, 27), Rules {}) { installed.put(place, check) }
