@@ -228,13 +228,27 @@ fn least_taken(
     }
   }
 
-  fixed = neighbors.filter(each => installed.checks.has(each.place))
+  is_fixed = families_in_use(neighbors.filter(each => installed.checks.has(each.place)))
+  var costs = [0; spoken.families]
+  for each in neighbors {
+    costs[each.check.family()] += 1 + (times_displaced.get(each.place) else 0)
+  }
+
   List
     .filled_by(pool.size, step => pool[(start + step) % pool.size])
-    .filter(check => not fixed.any(each => check.clashes_with(each.check)))
-    .min_by(check => neighbors.sum(each => {
-      if check.clashes_with(each.check) { 1 + (times_displaced.get(each.place) else 0) } else { 0 }
-    }))
+    .filter(check => not is_fixed[check.family()])
+    .min_by(check => costs[check.family()])
+}
+
+// With many slots there are too many neighbors to go through again for each number.
+fn families_in_use(neighbors: [Neighbor]) -> [Bool; spoken.families] {
+  claim every check: Check {
+    result[check.family()] == any each in neighbors { clash(check, each.check) }
+  }
+
+  var is_used = [false; spoken.families]
+  for each in neighbors { is_used[each.check.family()] = true }
+  is_used
 }
 
 // Returns a number that clashes with no neighbor, and resembles as few as it can.
@@ -260,6 +274,7 @@ fn choose(
   // doesn't, since that would change the numbers that such a layout has always had.
   touching = if has_slots { neighbors.filter(each => touches(place, each.place)) } else { [] }
   one_step = neighbors.filter(each => is_one_step(place, each.place))
+  is_used = families_in_use(neighbors)
   var best: Check? = none, least = Int.max_value()
   for step in 0..pool.size {
     invariant if best is none {
@@ -271,12 +286,12 @@ fn choose(
     }
 
     candidate = pool[(start + step) % pool.size]
+    if is_used[candidate.family()] { continue }
     penalty = neighbors.size * touching.count(each => candidate.shares_a_digit_with(each.check))
 
     // This is quick to count, and rules out most numbers before every neighbor has to be tried.
     at_least = penalty + one_step.count(each => candidate.shares_a_digit_with(each.check))
     if best is not none and at_least >= least { continue }
-    if neighbors.any(each => candidate.clashes_with(each.check)) { continue }
     resemblances = penalty + neighbors.count(each => resembles(place, candidate, each))
     if resemblances == 0 { return candidate }
     if best is none or resemblances < least {

@@ -51,6 +51,17 @@ pub fn Check.clashes_with(self, other: Check) -> Bool {
   self == other or @reversed() == other
 }
 
+// A number and its reverse make a family, which only one of any two nearby places can use.
+pub const families = 1100
+pub type Family = Int where 0 <= it < families
+
+pub fn Check.family(self) -> Family {
+  match self {
+    :two(a, b) => 10 * Int(min(a, b)) + max(a, b)
+    :three(a, b, c) => 100 * (Int(b) + 1) + 10 * Int(min(a, c)) + max(a, c)
+  }
+}
+
 // Whether they'd be said with a word in common, as 47 and 42 are, or 47 and 87.
 pub fn Check.shares_a_digit_with(self, other: Check) -> Bool {
   match (self, other) {
