@@ -3,6 +3,7 @@
 import random
 import ./board { Board, Nearby, Neighbor, are_nearby }
 import ./racks { Place }
+import ./shares { Shares }
 import ./spoken { Check, Length, clash }
 
 // The same rules and places always get the same numbers, and another seed gives other ones.
@@ -13,27 +14,54 @@ pub data NoNumberLeft { place: Place }
 
 // Returns the board of installed labels, with a number added for each other place.
 pub fn fill(installed: Board, places: [Place], rules: Rules) -> Board {
-  claim if succeeds {
-    result.nearby == installed.nearby and keeps(result, installed)
+  claim if succeeds { completes(result, installed, places, rules) }
+  claim if fails stuck { is_crowded(stuck.place, installed, places, rules) }
+
+  // Trying other ways first never loses a numbering that the plain search would find.
+  claim if fill_in_order(installed, places, rules) returns _ { succeeds }
+
+  // With many slots, making room by moving numbers is slow and often fails. So those are numbered
+  // freely if none has to move, and otherwise by shares. Up to three slots don't go this way, since
+  // it would change the numbers that they have always had.
+  if places.any(place => place.slot >= 3) {
+    { return fill_in_order(installed, places, rules, moves: 1) } catch NoNumberLeft { .. } {}
+    shares = Shares.new(places, rules.nearby, spoken.pool(rules.length), rules.seed)
+    { return fill_in_order(installed, places, rules, shares) } catch NoNumberLeft { .. } {}
   }
 
-  claim if succeeds {
-    every place in places { result.checks.has(place) }
-  }
+  fill_in_order(installed, places, rules)
+}
 
-  claim if succeeds { adds_only(result, installed, spoken.pool(rules.length)) }
+// Whether the board has the installed labels as they were, and a number from the pool for each
+// other place.
+spec fn completes(board: Board, installed: Board, places: [Place], rules: Rules) -> Bool {
+  board.nearby == installed.nearby
+    and keeps(board, installed)
+    and adds_only(board, installed, spoken.pool(rules.length))
+    and every place in places { board.checks.has(place) }
+}
 
-  // It gives up only at a place that's crowded by ones which are installed or came before it.
-  claim if fails stuck {
-    any at in 0..places.size {
-      places[at] == stuck.place
-        and not installed.checks.has(stuck.place)
-        and any crowd: List<Place> {
-          is_crowd(crowd, stuck.place, installed.nearby, spoken.pool_size(rules.length))
-            and every other in crowd { installed.checks.has(other) or places[..at].has(other) }
-        }
+// Whether a place that needs a number is crowded by ones which are installed or come before it.
+spec fn is_crowded(place: Place, installed: Board, places: [Place], rules: Rules) -> Bool {
+  any at in 0..places.size {
+    places[at] == place and not installed.checks.has(place) and any crowd: List<Place> {
+      is_crowd(crowd, place, installed.nearby, spoken.pool_size(rules.length))
+        and every other in crowd { installed.checks.has(other) or places[..at].has(other) }
     }
   }
+}
+
+// Gives each place a number from its share, if it has one that's free, and otherwise settles it
+// within `moves`. With neither argument, this is the plain search.
+fn fill_in_order(
+  installed: Board,
+  places: [Place],
+  rules: Rules,
+  shares: Shares? = none,
+  moves: Moves = max_moves,
+) -> Board {
+  claim if succeeds { completes(result, installed, places, rules) }
+  claim if fails stuck { is_crowded(stuck.place, installed, places, rules) }
 
   pool = spoken.pool(rules.length)
   has_slots = places.any(place => place.slot > 0)
@@ -48,17 +76,16 @@ pub fn fill(installed: Board, places: [Place], rules: Rules) -> Board {
     // Each place starts at a random number, so that a picker can't work one out from the last.
     start = rng.below(pool.size)
     proof hemming_takes_a_crowd(board, place, pool)
-    if not installed.checks.has(place) {
-      settle(edit board, place, installed, pool, start, has_slots)
+    if installed.checks.has(place) { continue }
+    if shares is some(dealt)
+        and choose_from_share(board, place, dealt.numbers_for(place, pool), start) is some(check) {
+      board.put(place, check)
+    } else {
+      settle(edit board, place, installed, pool, start, has_slots, moves)
     }
   }
 
-  if has_slots {
-    for place in places {
-      if not installed.checks.has(place) { separate(edit board, place, installed, pool) }
-    }
-  }
-
+  if has_slots { separate_all(edit board, places, installed, pool, shares) }
   board
 }
 
@@ -110,6 +137,8 @@ proof fn hemming_takes_a_crowd(board: Board, place: Place, pool: [Check]) {
 }
 
 // How many numbers may be given out to settle one place.
+type Moves = Int where it >= 1
+
 const max_moves = 4000
 
 // The first moves don't count who was displaced, since that would change the numbers that a layout
@@ -125,6 +154,7 @@ fn settle(
   pool: [Check],
   start: Size,
   has_slots: Bool,
+  limit: Moves,
 ) {
   proved require keeps(board, installed) and not installed.checks.has(place)
   proved require adds_only(board, installed, pool)
@@ -152,7 +182,7 @@ fn settle(
     invariant board.checks.has(place) or waiting.has(place)
     invariant every had, _ in old board.checks { board.checks.has(had) or waiting.has(had) }
 
-    if moves == max_moves { fail NoNumberLeft { place } }
+    if moves == limit { fail NoNumberLeft { place } }
     if moves >= plain_moves { times_displaced.increment(next) }
 
     // The start shifts with each move, or two places would pass one number back and forth.
@@ -169,14 +199,47 @@ fn settle(
   }
 }
 
+fn separate_all(
+  edit board: Board,
+  places: [Place],
+  installed: Board,
+  pool: [Check],
+  shares: Shares?,
+) {
+  proved require keeps(board, installed) and adds_only(board, installed, pool)
+  proved require every place in places { board.checks.has(place) }
+  claim board.nearby == old board.nearby and keeps(board, installed)
+  claim adds_only(board, installed, pool)
+  claim every place in places { board.checks.has(place) }
+
+  without_teens = pool.filter(check => not check.is_teen())
+  for place in places {
+    invariant board.nearby == old board.nearby and keeps(board, installed)
+    invariant adds_only(board, installed, pool)
+    invariant every each in places { board.checks.has(each) }
+
+    if installed.checks.has(place) { continue }
+
+    // A trade that stays within the share and brings in no sound-alike is tried first.
+    if shares is some(dealt) {
+      separate(edit board, place, installed, dealt.numbers_for(place, without_teens))
+    }
+
+    separate(edit board, place, installed, pool)
+  }
+}
+
 // In a crowded spot, each number that was left for a slot may have shared a digit with a touching
 // one. It then takes a better number from a neighbor whose label is new, and that can do as well
 // with another.
 fn separate(edit board: Board, place: Place, installed: Board, pool: [Check]) {
-  proved require keeps(board, installed) and adds_only(board, installed, pool)
+  proved require keeps(board, installed)
   proved require board.checks.has(place) and not installed.checks.has(place)
   claim board.nearby == old board.nearby and keeps(board, installed)
-  claim adds_only(board, installed, pool)
+  claim every each, check in board.checks {
+    (old board.checks).get(each) == check or pool.has(check)
+  }
+
   claim every had, _ in old board.checks { board.checks.has(had) }
 
   neighbors = board.neighbors(place)
@@ -249,6 +312,18 @@ fn families_in_use(neighbors: [Neighbor]) -> [Bool; spoken.families] {
   var is_used = [false; spoken.families]
   for each in neighbors { is_used[each.check.family()] = true }
   is_used
+}
+
+// A teen is the last resort, since no two numbers sound alike while every beam does without them.
+fn choose_from_share(board: Board, place: Place, share: [Check], start: Size) -> Check? {
+  neighbors = board.neighbors(place)
+  for is_teen in [false, true] {
+    numbers = share.filter(check => check.is_teen() == is_teen)
+    if numbers.is_empty() { continue }
+    if choose(place, neighbors, numbers, start % numbers.size, true) is some(check) { return check }
+  }
+
+  none
 }
 
 // Returns a number that clashes with no neighbor, and resembles as few as it can.

@@ -76,6 +76,9 @@ pub fn Check.sounds_like(self, other: Check) -> Bool {
   is_teen_of(self, other) or is_teen_of(other, self)
 }
 
+// Of two numbers that sound alike, one ends in 13 to 19.
+pub fn Check.is_teen(self) -> Bool { self is :two(1, 3..=9) | :three(_, 1, 3..=9) }
+
 fn is_teen_of(teen: Check, tens: Check) -> Bool {
   match (teen, tens) {
     (:two(1, a), :two(x, 0)) => a == x and a >= 3

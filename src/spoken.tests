@@ -33,3 +33,11 @@ test "thirteen sounds like thirty, but twelve doesn't sound like twenty" {
   expect not Check.two(1, 2).sounds_like(:two(2, 0))
   expect not Check.three(4, 1, 5).sounds_like(:three(6, 5, 0))
 }
+
+test "of two numbers that sound alike, just one is a teen" {
+  checks = pool(each(2, 3))
+  for one in checks {
+    alike = checks.filter(other => one.sounds_like(other))
+    expect one.is_teen() == alike.any(other => not other.is_teen())
+  }
+}
