@@ -20,16 +20,24 @@ pub fn fill(installed: Board, places: [Place], rules: Rules) -> Board {
   // Trying other ways first never loses a numbering that the plain search would find.
   claim if fill_in_order(installed, places, rules) returns _ { succeeds }
 
-  // With many slots, making room by moving numbers is slow and often fails. So those are numbered
-  // freely if none has to move, and otherwise by shares. Up to three slots don't go this way, since
-  // it would change the numbers that they have always had.
-  if places.any(place => place.slot >= 3) {
-    { return fill_in_order(installed, places, rules, moves: 1) } catch NoNumberLeft { .. } {}
-    shares = Shares.new(places, rules.nearby, spoken.pool(rules.length), rules.seed)
-    { return fill_in_order(installed, places, rules, shares) } catch NoNumberLeft { .. } {}
-  }
+  // Anything but the plain search would change the numbers that up to three slots have always had.
+  if places.all(place => place.slot < 3) { return fill_in_order(installed, places, rules) }
 
-  fill_in_order(installed, places, rules)
+  // With more, making room by moving numbers is slow and often fails. So they're numbered freely if
+  // none has to move, and otherwise by shares.
+  { return fill_in_order(installed, places, rules, moves: 1) } catch NoNumberLeft { .. } {}
+  shares = Shares.new(places, rules.nearby, spoken.pool(rules.length), rules.seed)
+
+  // Among many installed labels that don't follow them, shares leave too little choice to go first.
+  if shares.strays(installed) <= places.size / 20 {
+    fill_in_order(installed, places, rules, shares) catch _ {
+      fill_in_order(installed, places, rules)
+    }
+  } else {
+    fill_in_order(installed, places, rules) catch _ {
+      fill_in_order(installed, places, rules, shares)
+    }
+  }
 }
 
 // Whether the board has the installed labels as they were, and a number from the pool for each

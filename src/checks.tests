@@ -193,6 +193,27 @@ test "in shelving with bins A to Z, no touching slots share a digit, and no neig
   }
 }
 
+test "new slots stand apart among installed labels that weren't numbered by shares" {
+  places = warehouse(4, 10, 5, 5)
+  rules = Rules { nearby: Nearby { bays: 1, levels: 1 }, seed: each(1..=5) }
+  var installed = Board.new(rules.nearby), rng = random.new(7)
+  for place, check in fill_in_order(installed, places, rules).checks {
+    if rng.chance(0.3) { installed.put(place, check) }
+  }
+
+  expect shared_digits(fill(installed, places, rules).checks)
+    <= shared_digits(fill_in_order(installed, places, rules).checks)
+}
+
+test "shelving that needs shares gets them, though another aisle's labels don't follow them" {
+  rules = Rules { nearby: Nearby { bays: 2, levels: 1 } }
+  pallets = warehouse(1, 20, 6)
+  installed = fill(Board.new(rules.nearby), pallets, rules)
+  places = pallets + warehouse(3, 20, 6, 4).filter(place => place.aisle > 0)
+  expect fill_in_order(installed, places, rules) fails NoNumberLeft { .. }
+  expect fill(installed, places, rules).checks.size == places.size
+}
+
 test "a place whose installed neighbors leave it no number is refused, and they aren't moved" {
   var installed = Board.new(Nearby {})
   for place, check in numbers(warehouse(1, 1, 27), Rules {}) { installed.put(place, check) }

@@ -2,7 +2,7 @@
 // compete for one unless they face each other. Numbers that are picked freely leave gaps, which
 // crowded shelving can't afford.
 import random
-import ./board { Nearby, are_nearby }
+import ./board { Board, Nearby, are_nearby }
 import ./racks { Place }
 import ./spoken { Check }
 
@@ -31,6 +31,11 @@ pub fn Shares.numbers_for(self, place: Place, pool: [Check]) -> List<Check> {
 
   share = @pattern.share_of(place)
   pool.filter(check => @owners[check.family()] == share)
+}
+
+// Counts the board's numbers that aren't from their places' shares.
+pub fn Shares.strays(self, board: Board) -> Int {
+  board.checks.count((place, check) => @owners[check.family()] != @pattern.share_of(place))
 }
 
 // Each level and each aisle moves on by one share, and each bay by `stride`.
