@@ -14,7 +14,7 @@ None.
 5. Labels come off the rolls in the order that they're stuck on, and a high shelf's has an arrow.
 6. The import file says just what the labels say.
 7. A location's code is the client's pattern, filled in with that location's own names.
-8. A layout is refused only for a reason that's true.
+8. A layout and its installed labels are refused only for a reason that's true.
 9. Nothing that's printed on a label can be taken by the printer for a command.
 10. A label is never taken as installed at a place other than the one that its row gives.
 11. An import.csv is always accepted with the layout that wrote it, and every label in it keeps its
@@ -23,8 +23,9 @@ None.
     spaces, 10,000 names on a line, or a `nearby` distance of 10,000. Each slot counts as a space.
 13. Nobody steps back along a beam: in the list and on the rolls, its slots come together, in the
     order that they're passed.
-14. A layout with no `slots` line gives the same list and files as it did before there were slots,
-    check numbers included.
+14. A run with three slots or fewer, or no `slots` line, gives the same list and files as it always
+    has, check numbers included, unless it's refused for a slip that README.md describes. With more
+    slots, a run that has found numbers still finds some, but new labels' numbers may differ.
 15. With `barcode compact`, a label's barcode is just the letters and digits of the code that's printed
     on it.
 16. The `barcode` line changes no code, check number or order.
@@ -53,6 +54,9 @@ None.
   so it accepts a layout whose compact ones would be shared.
 - An area's range that the `aisles` line would refuse, such as `Dock-03` or one that counts over 10,000
   names, takes the aisles between its ends. It's never refused for leaving one out.
+- Of several aisles that a range leaves out, or that are staggered with `per-side`, the refusal names
+  the first on the `aisles` line. A staggered aisle's refusal gives no line, and any line's own mistake
+  comes first.
 - A `missing` line that touches no rack is refused as a likely slip. So is a tunnel with no rack in
   or over it, and a layout that has no locations left.
 - `write` never replaces a folder that has anything in it. It also refuses `.`, a link to a folder,

@@ -129,10 +129,17 @@ Slots on one beam are nearby, and so are all the slots of two beams that are nea
 program gives a slot no digit in the same position as those beside it on its beam, or the same slot
 right above or below. That comes before sound-alikes, and the beams across and in the next bays.
 
-**With three slots, choose `digits 3` or `nearby bays 2 levels 1`,** since the default settings leave
-too few numbers. `digits 3` keeps numbers further apart, and the other keeps them short, so it also
-suits racks whose installed labels have two digits. Two slots need neither. Each of these is tested on
-twelve aisles of 60 bays and six levels, and much taller racks need `digits 3`.
+**Choose `digits 3` for a site with slots that may change.** Two digits leave little room among
+installed labels: once they're up, there may be no numbers at all for closing a tunnel, even with two
+slots, and changing to three digits means replacing every label.
+
+With no labels installed, two slots fit the default settings, and three need `digits 3` or
+`nearby bays 2 levels 1`. Each of these is tested on twelve aisles of 60 bays and six levels, and much
+taller racks need `digits 3`.
+
+Small-parts shelving can have up to 30 slots, with `digits 3`, the default `nearby` and up to nine
+levels. If a site with more than three slots runs short of numbers, each beam draws on its own share of
+them, in a pattern that repeats. Keep the same `seed` when it grows, so that the pattern carries on.
 
 ### Compact barcodes
 
@@ -184,10 +191,15 @@ A list that was accepted is proved to be accepted again when all its own labels 
 cells that agree.
 
 **It isn't proved that numbers are found whenever they exist.** If the search gives up, it says so and
-writes nothing. With two digits, ordinary racks that have slots already count as crowded, and it can
-give up on replacing a few of their labels, or on adding some among installed ones. Without slots, it
-may give up when racks have over 20 levels or `nearby` is wide. With three digits, it may when `nearby`
-is very wide, such as 15 bays and 15 levels.
+writes nothing. It may give up, though numbers exist:
+- With two digits, on three slots and the default `nearby`.
+- Without slots, when racks have over 20 levels or `nearby` is wide. With three digits, that takes a
+  very wide one, such as 15 bays and 15 levels.
+- On shelving that uses nearly all the numbers, as 26 slots or more do on six levels, if it can't
+  follow one pattern. That's when the layout also has racks of over nine levels, or when installed
+  labels don't follow the pattern, as after a change of `seed`.
+- On adding or replacing labels among crowded installed ones, as with slots and two digits. When new
+  locations are refused there, it's more often because no numbers fit.
 
 These are proved of barcodes:
 - Each label has its whole code in print, and one barcode. With `full`, the barcode is made from the
@@ -221,12 +233,13 @@ These are only tested, mostly against a plain model on generated layouts:
 - That a label's parts fit on the stock at 203 and 300 dpi, that a compact barcode's bars are sized and
   centered as a full one's of that length are, and that a code that's too long is refused. The ZPL
   hasn't been tried on a real printer, so print and scan one label first.
-- That numbers are found in crowded racks, on a few examples.
+- That numbers are found in crowded racks: for labels that are taken down, for a closed tunnel, and for
+  shelving with as many slots as fit.
 - The words of a refusal, and its advice.
 - Keeping sound-alikes and shared digits apart. That search isn't exhaustive either, so in crowded
   racks a few slots may share a digit though another numbering would avoid it.
-- That a layout with no `slots` line gets the numbers that it always did, and one with full barcodes
-  the same files, on a few examples.
+- That a layout with up to three slots, or none, gets the numbers that it always did, and one with full
+  barcodes the same files, on a few examples.
 - That a crash, a failing disk or a second run never leaves half a folder. A run that's killed may
   leave a hidden `.partial-tree-of-NAME` beside it, which the next run to that folder removes.
 
@@ -234,3 +247,7 @@ Two million locations take about 11 seconds and 1.7 GB of memory to write, or 2 
 declared as installed. With two or three slots they take 15 to 25 seconds, and 0.2 GB more. Racks that
 are thousands of levels up or slots along, or a `nearby` in the thousands, make each location much
 slower: 40,000 on the 10,000th level take 6 seconds, and 10,000 in the 10,000th slot take 4.
+
+Many slots are slower too. Twelve aisles of 60 bays, six levels and 26 slots have 112,320 locations, and
+take about 10 seconds. Two such aisles of 20 bays take a second or two with 27 to 30 slots, or to be
+refused with 31. The tests allow a minute for the first, and ten seconds for the others.
