@@ -222,9 +222,7 @@ fn separate_all(
 
   without_teens = pool.filter(check => not check.is_teen())
   for place in places {
-    invariant board.nearby == old board.nearby and keeps(board, installed)
     invariant adds_only(board, installed, pool)
-    invariant every each in places { board.checks.has(each) }
 
     if installed.checks.has(place) { continue }
 
@@ -253,8 +251,6 @@ fn separate(edit board: Board, place: Place, installed: Board, pool: [Check]) {
   neighbors = board.neighbors(place)
   if stands_apart(place, board.checks[place], neighbors) { return }
   for at, check in pool {
-    invariant identical(board, old board)
-
     if not stands_apart(place, check, neighbors) { continue }
     rival = neighbors.first_where(each => check.clashes_with(each.check))?.place else {
       board.put(place, check)

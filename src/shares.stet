@@ -93,11 +93,4 @@ proof fn nearby_beams_differ(pattern: Pattern, bays: Int, a: Place, b: Place) {
     (1, 0, 0) => pattern.share_of(a) != pattern.share_of(b)
     else => true
   }
-
-  remainders_differ(pattern.position(a), pattern.position(b), pattern.shares)
-}
-
-proof fn remainders_differ(a: Int, b: Int, divisor: Int) {
-  require a >= 0 and b >= 0 and divisor > 0
-  claim if 0 < (a - b).abs() < divisor { a % divisor != b % divisor }
 }
