@@ -30,7 +30,7 @@ None.
     on it.
 16. The `barcode` line changes no code, check number or order.
 17. A layout with no `barcode` line, or with `barcode full`, gives the same list and files as it did
-    before there was such a line.
+    before there was such a line, apart from what rule 14 allows.
 
 ## Other rules that a user would notice
 - A bay is walked left side first, each side from the floor up. The snake doesn't turn for an aisle
