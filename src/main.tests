@@ -47,6 +47,64 @@ test "list prints every location in walking order" with scenarios {
   })
 }
 
+// Declares each label of the listing as installed, so that it doesn't depend on the search.
+fn check_installed_listing(site: Str, expected: Str) {
+  labels = expected.lines()[1..].map(line => "\ninstalled {line.words().list()[1..3].join(" ")}")
+  with_tool(() => {
+    write_file("layout", site + labels.join(""))
+    expect run_command("list layout") == CommandResult { stdout: expected }
+  })
+}
+
+test "a one-way walk goes up each aisle, in the order that they stand in" with scenarios {
+  site = """
+    aisles P2-P1
+    levels G
+    numbering per-side
+    sides N S
+    walk one-way
+    pattern \{aisle}\{side}\{bay:3}\{level}
+    rack bays 1-2
+    """
+  expected = """
+    sequence  location  check  aisle  side   bay  level  label
+    1         P2N001G   12     P2     left   1    G      installed
+    2         P2S001G   34     P2     right  1    G      installed
+    3         P2N002G   56     P2     left   2    G      installed
+    4         P2S002G   78     P2     right  2    G      installed
+    5         P1N001G   13     P1     left   1    G      installed
+    6         P1S001G   24     P1     right  1    G      installed
+    7         P1N002G   57     P1     left   2    G      installed
+    8         P1S002G   68     P1     right  2    G      installed
+
+    """
+  check_installed_listing(site, expected)
+}
+
+test "a snake doesn't turn for an aisle that has been cleared" with scenarios {
+  site = """
+    aisles A-C
+    levels 1
+    numbering odd-right
+    pattern \{aisle}\{bay}-\{level}
+    rack bays 1-4
+    missing aisle B # cleared
+    """
+  expected = """
+    sequence  location  check  aisle  side   bay  level  label
+    1         A2-1      12     A      left   2    1      installed
+    2         A1-1      34     A      right  1    1      installed
+    3         A4-1      56     A      left   4    1      installed
+    4         A3-1      78     A      right  3    1      installed
+    5         C4-1      13     C      left   4    1      installed
+    6         C3-1      24     C      right  3    1      installed
+    7         C2-1      57     C      left   2    1      installed
+    8         C1-1      68     C      right  1    1      installed
+
+    """
+  check_installed_listing(site, expected)
+}
+
 test "from_front counts the bays of one side, whether or not they have racks" with scenarios {
   (numbering, expected) = each(("odd-left", "2 2"), ("odd-right", "2 2"), ("per-side", "3 3 4 4"))
   with_tool(() => {
@@ -84,6 +142,31 @@ test "write makes a file for each roll, and says what it made" with scenarios {
       == CommandResult { stdout: "7 locations: 6 new labels on 2 rolls, and 1 already installed\n" }
     expect read_file("labels/roll-1-aisle-01.zpl")?.count("^XA") == 4
     expect read_file("labels/roll-2-aisle-02.zpl")?.count("^XA") == 2
+  })
+}
+
+test "the summary counts an aisle's short last roll, and the same run can't be made twice"
+    with scenarios {
+  site = """
+    aisles 01-02
+    levels A-C
+    pattern \{aisle}-\{bay:2}-\{level}
+    rack bays 1-4
+    roll 5
+    reach A
+    dpi 300
+    feed rewound
+    installed 01-01-A 07
+    installed 01-01-B 34
+    """
+  with_tool(() => {
+    write_file("layout", site)
+    expect run_command("write layout --out labels") == CommandResult {
+      stdout: "24 locations: 22 new labels on 5 rolls, and 2 already installed\n",
+    }
+
+    expect run_command("write layout --out labels")
+      == refusal(3, "can't write labels: it already exists")
   })
 }
 

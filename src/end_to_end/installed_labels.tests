@@ -51,6 +51,16 @@ test "the layout's installed labels count beside a file's" with scenarios {
   })
 }
 
+test "an installed number that begins with 0 is too near its reverse" with scenarios {
+  site = "aisles 01-02\nlevels A-C\nrack bays 1-4\n" + `pattern {aisle}-{bay:2}-{level}`
+  both = "02-02-B (70) is too near 01-01-B (07)"
+  with_tool(() => {
+    write_file("layout", "{site}\ninstalled 01-01-B 07\ninstalled 02-02-B 70")
+    expect run_command("list layout")
+      == refusal(1, "installed label {both}: undeclare one to get it a new label")
+  })
+}
+
 // If such a row were skipped, a label that's on the racks could be given another number.
 test "an installed label whose code is blank, or is in another case, is refused" with scenarios {
   code = each("", "w-01-02-a")

@@ -146,3 +146,56 @@ test "a bay's labels can be replaced among crowded ones with three slots" with s
     }
   })
 }
+
+// `expected` has the check numbers in walking order, with a line for each bay.
+fn check_numbers(site: Str, expected: Str) {
+  with_tool(() => {
+    write_file("layout", site)
+    listed = run_command("list layout")
+    expect listed.exit_code == 0
+    expect listed.stdout.lines()[1..].filter_map(line => line.words().get(2))
+      == expected.words().list()
+  })
+}
+
+test "shelving with room to spare is numbered freely" with scenarios {
+  roomy = "aisles 1\nlevels A-B\nslots A-D\ndigits 3\nseed 7\nrack bays 1-2\n"
+    + `pattern {aisle}-{bay}-{level}{slot}`
+  expected = """
+    730 351 860 982  991 885 154 200
+    473 244 593 104  312 423 612 723
+    """
+  check_numbers(roomy, expected)
+}
+
+const bins = "aisles 1\nlevels A-C\nslots 1-5\nnearby bays 1 levels 1\nrack bays 1-4\n"
+  + `pattern {aisle}-{bay}-{level}-{slot}`
+
+test "crowded shelving gets the same numbers from one version to the next" with scenarios {
+  expected = """
+    73 56 61 45 72  22 17 44 88 59  93 20 96 74 63
+    90 18 84 28 30  66 75 91 60 76  31 49 87 11 32
+    10 89 94 87 99  33 40 35 46 55  18 37 58 82 38
+    51 62 41 52 63  29 97 12 24 77  65 43 90 45 61
+    """
+  check_numbers(bins, expected)
+}
+
+test "crowded shelving gets the same numbers around its installed labels too" with scenarios {
+  labels = """
+    installed 1-1-A-1 72
+    installed 1-1-B-5 30
+    installed 1-2-A-2 90
+    installed 1-2-C-3 14
+    installed 1-3-B-2 56
+    installed 1-4-A-5 62
+    installed 1-4-B-1 40
+    """
+  expected = """
+    72 57 61 45 73  23 18 44 88 30  95 20 93 70 63
+    94 28 84 90 24  51 66 71 52 67  34 47 14 86 11
+    10 89 96 20 86  77 56 79 55 91  31 12 54 82 37
+    62 33 41 35 63  38 80 22 64 40  60 75 90 78 99
+    """
+  check_numbers("{bins}\n{labels}", expected)
+}
