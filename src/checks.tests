@@ -18,6 +18,16 @@ fn numbers(places: [Place], rules: Rules) -> Map<Place, Check> {
   fill(Board.new(rules.nearby), places, rules).checks
 }
 
+// Returns a board with those of an earlier run's numbers whose labels stay on the racks.
+fn install(earlier: Map<Place, Check>, rules: Rules, stays: fn(Place) -> Bool) -> Board {
+  var installed = Board.new(rules.nearby)
+  for place, check in earlier {
+    if stays(place) { installed.put(place, check) }
+  }
+
+  installed
+}
+
 test "in an ordinary warehouse, places that are one step apart have no digit in common" {
   checks = numbers(warehouse(4, 25, 6), Rules { length: each(2, 3), seed: each(1, 2, 3) })
   for place, check in checks {
@@ -75,11 +85,7 @@ test "twelve aisles of 60 bays and six levels get numbers, and no touching slots
 test "slots trade numbers around installed labels, which keep theirs" {
   places = warehouse(4, 30, 6, 3)
   rules = Rules { nearby: Nearby { bays: 2, levels: 1 } }
-  var installed = Board.new(rules.nearby)
-  for place, check in numbers(places, rules) {
-    if place.slot < 2 { installed.put(place, check) }
-  }
-
+  installed = install(numbers(places, rules), rules, place => place.slot < 2)
   board = fill(installed, places, Rules { ..rules, seed: 2 })
   expect board.checks.size == places.size
   expect installed.checks.all((place, check) => board.checks[place] == check)
@@ -116,11 +122,8 @@ test "two digits run out only in very tall racks, where three don't" {
 test "new labels make room for each other among crowded installed ones" {
   places = warehouse(8, 50, 8)
   rules = Rules { nearby: Nearby { bays: 3, levels: 3 } }
-  var installed = Board.new(rules.nearby), rng = random.new(7)
-  for place, check in numbers(places, rules) {
-    if rng.chance(0.6) { installed.put(place, check) }
-  }
-
+  var rng = random.new(7)
+  installed = install(numbers(places, rules), rules, _ => rng.chance(0.6))
   board = fill(installed, places, Rules { ..rules, seed: 2 })
   expect board.checks.size == places.size
   expect installed.checks.all((place, check) => board.checks[place] == check)
@@ -138,11 +141,8 @@ test "whichever labels are taken down, they can be replaced" (seed: u8, taken_do
   (levels, slots, nearby) = each((8, 3, Nearby { bays: 2, levels: 1 }), (11, 2, Nearby {}))
   places = warehouse(2, 10, levels, slots)
   rules = Rules { nearby, seed }
-  var installed = Board.new(nearby), rng = random.new(seed)
-  for place, check in numbers(places, rules) {
-    if rng.below(100) >= taken_down { installed.put(place, check) }
-  }
-
+  var rng = random.new(seed)
+  installed = install(numbers(places, rules), rules, _ => rng.below(100) >= taken_down)
   expect fill(installed, places, rules).checks.size == places.size
 }
 
@@ -152,11 +152,7 @@ test "any one bay's labels can be replaced in twelve aisles with three slots" {
   rules = Rules { nearby: Nearby { bays: 2, levels: 1 } }
   first = numbers(places, rules)
   for bay in places.chunks(6 * 3) {
-    var installed = Board.new(rules.nearby)
-    for place, check in first {
-      if not bay.has(place) { installed.put(place, check) }
-    }
-
+    installed = install(first, rules, place => not bay.has(place))
     expect fill(installed, places, rules).checks.size == places.size
   }
 }
@@ -196,11 +192,9 @@ test "in shelving with bins A to Z, no touching slots share a digit, and no neig
 test "new slots stand apart among installed labels that weren't numbered by shares" {
   places = warehouse(4, 10, 5, 5)
   rules = Rules { nearby: Nearby { bays: 1, levels: 1 }, seed: each(1..=5) }
-  var installed = Board.new(rules.nearby), rng = random.new(7)
-  for place, check in fill_in_order(installed, places, rules).checks {
-    if rng.chance(0.3) { installed.put(place, check) }
-  }
-
+  var rng = random.new(7)
+  earlier = fill_in_order(Board.new(rules.nearby), places, rules).checks
+  installed = install(earlier, rules, _ => rng.chance(0.3))
   expect shared_digits(fill(installed, places, rules).checks)
     <= shared_digits(fill_in_order(installed, places, rules).checks)
 }
@@ -215,8 +209,7 @@ test "shelving that needs shares gets them, though another aisle's labels don't 
 }
 
 test "a place whose installed neighbors leave it no number is refused, and they aren't moved" {
-  var installed = Board.new(Nearby {})
-  for place, check in numbers(warehouse(1, 1, 27), Rules {}) { installed.put(place, check) }
+  installed = install(numbers(warehouse(1, 1, 27), Rules {}), Rules {}, _ => true)
   expect fill(installed, warehouse(1, 1, 28), Rules {}) fails NoNumberLeft { place }
     and place == Place { aisle: 0, depth: 0, side: :left, level: 27 }
 }

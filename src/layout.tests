@@ -6,8 +6,8 @@ import ./racks { Place }
 
 const start = "aisles 01-03\nlevels A-C\npattern \{aisle}\{side}\{bay}\{level}\n"
 
-fn codes(lines: Str) -> Text {
-  layout = parse(start + lines)
+fn codes(text: Str) -> Text {
+  layout = parse(text)
   layout.racks.in_walking_order(layout.walk).map(place => layout.naming.code(place)).join(" ")
 }
 
@@ -17,21 +17,22 @@ fn refusal(text: Str) -> Text {
 }
 
 test "a rack takes all of what its line doesn't mention" {
-  expect codes("rack aisle 02 bays 1-2") == "02L1A 02L1B 02L1C 02R2A 02R2B 02R2C"
-  expect codes("rack bay 4 level B") == "01R4B 02R4B 03R4B"
-  expect codes("rack aisle 01 side left bays 2-6 level A") == "01L3A 01L5A"
+  expect codes("{start}rack aisle 02 bays 1-2") == "02L1A 02L1B 02L1C 02R2A 02R2B 02R2C"
+  expect codes("{start}rack bay 4 level B") == "01R4B 02R4B 03R4B"
+  expect codes("{start}rack aisle 01 side left bays 2-6 level A") == "01L3A 01L5A"
 }
 
 test "the numbering, the sides' names and the walk can be chosen" {
   rack = "rack aisles 01-02 bays 1-2 level A\n"
-  expect codes("{rack}numbering odd-right") == "01L2A 01R1A 02L2A 02R1A"
-  expect codes("{rack}numbering per-side\nsides N S\nwalk one-way")
+  expect codes("{start}{rack}numbering odd-right") == "01L2A 01R1A 02L2A 02R1A"
+  expect codes("{start}{rack}numbering per-side\nsides N S\nwalk one-way")
     == "01N1A 01S1A 01N2A 01S2A 02N1A 02S1A 02N2A 02S2A"
 }
 
 test "missing spaces and tunnels come out, whichever line is first" {
-  expect codes("missing side right\ntunnel bay 3 levels A-B\nrack aisle 01 bays 1-4\nmissing bay 1")
-    == "01L3C"
+  expect codes(
+    "{start}missing side right\ntunnel bay 3 levels A-B\nrack aisle 01 bays 1-4\nmissing bay 1"
+  ) == "01L3C"
 }
 
 test "the rules for check numbers can be chosen" {
@@ -89,7 +90,7 @@ test "a code is its pattern as it was typed, however the line is spaced" (typed:
 }
 
 test "a comment needs no space after its mark" {
-  expect codes("#rack bay 2\nrack aisle 01 bay 1 #level A") == "01L1A 01L1B 01L1C"
+  expect codes("{start}#rack bay 2\nrack aisle 01 bay 1 #level A") == "01L1A 01L1B 01L1C"
 }
 
 test "comments, blank lines, CR LF and a byte-order mark are ignored" {
@@ -98,7 +99,7 @@ test "comments, blank lines, CR LF and a byte-order mark are ignored" {
 }
 
 test "a comment ends at a lone CR" {
-  expect codes("rack aisle 01 bay 1 # a column\rmissing level A") == "01L1B 01L1C"
+  expect codes("{start}rack aisle 01 bay 1 # a column\rmissing level A") == "01L1B 01L1C"
 }
 
 table Ending | text: Str {
@@ -332,7 +333,7 @@ test "a distance is refused just if it's over 10,000" {
 
 test "a missing space or a tunnel may run far past the racks" {
   expect codes(
-    "rack aisle 01 bays 1-4\nmissing bays 2-2000000000\ntunnel bays 1-2000000000 level A"
+    "{start}rack aisle 01 bays 1-4\nmissing bays 2-2000000000\ntunnel bays 1-2000000000 level A"
   ) == "01L1B 01L1C"
 }
 
@@ -351,21 +352,18 @@ fn with_slots(lines: Str) -> Text {
   "aisles 1\nlevels A-B\npattern \{bay}\{level}\{slot}\n{lines}\nslots L M R"
 }
 
-fn slot_codes(lines: Str) -> Text {
-  layout = parse(with_slots(lines))
-  layout.racks.in_walking_order(layout.walk).map(place => layout.naming.code(place)).join(" ")
-}
-
 test "a rack or a missing space takes the slots that it gives, or else all of them" {
-  expect slot_codes("rack bays 1-2 level A") == "1AL 1AM 1AR 2AR 2AM 2AL"
-  expect slot_codes("rack bay 1 slots M-L\nrack bay 2 level B slot R") == "1AL 1AM 1BL 1BM 2BR"
-  expect slot_codes("rack bay 1\nmissing slot M") == "1AL 1AR 1BL 1BR"
-  expect slot_codes("rack bay 1\nmissing level B") == "1AL 1AM 1AR"
+  expect codes(with_slots("rack bays 1-2 level A")) == "1AL 1AM 1AR 2AR 2AM 2AL"
+  expect codes(with_slots("rack bay 1 slots M-L\nrack bay 2 level B slot R"))
+    == "1AL 1AM 1BL 1BM 2BR"
+  expect codes(with_slots("rack bay 1\nmissing slot M")) == "1AL 1AR 1BL 1BR"
+  expect codes(with_slots("rack bay 1\nmissing level B")) == "1AL 1AM 1AR"
 }
 
 test "a tunnel takes whole beams, however short they are" {
-  expect slot_codes("rack bay 1\nrack bay 3 slot R\ntunnel bay 1 level A\ntunnel bay 3 level A")
-    == "1BL 1BM 1BR 3BR"
+  expect codes(
+    with_slots("rack bay 1\nrack bay 3 slot R\ntunnel bay 1 level A\ntunnel bay 3 level A")
+  ) == "1BL 1BM 1BR 3BR"
 }
 
 test "a mistake about slots is refused with its line" {

@@ -4,11 +4,17 @@ fn both_sides(aisles: Span, depths: Span, levels: Span) -> List<Block> {
   Side.all.map(side => Block { aisles, depths, side, levels })
 }
 
-// Writes each place as its aisle, depth, side and level, as in 01R2.
+// Writes each place as its aisle, depth, side and level, as in 01R2. If the racks have slots, its
+// slot follows, as in 01R2.1.
 fn route(racks: Racks, walk: Walk) -> Text {
-  racks.in_walking_order(walk)
-    .map(p => "{p.aisle}{p.depth}{if p.side == :left { "L" } else { "R" }}{p.level}")
-    .join(" ")
+  places = racks.in_walking_order(walk)
+  has_slots = places.any(place => place.slot > 0)
+  stops = places.map(p => {
+    beam = "{p.aisle}{p.depth}{if p.side == :left { "L" } else { "R" }}{p.level}"
+    if has_slots { "{beam}.{p.slot}" } else { beam }
+  })
+
+  stops.join(" ")
 }
 
 test "a bay is walked from the floor up, and the left side first" {
@@ -42,19 +48,12 @@ test "missing spaces and tunnels are left out, and racks that overlap count once
   expect route(racks, :snake) == "00L0 01L1 02L0 02L1"
 }
 
-// Writes each place as its aisle, side, level and slot, as in 0R12.
-fn slot_route(racks: Racks, walk: Walk) -> Text {
-  racks.in_walking_order(walk)
-    .map(p => "{p.aisle}{if p.side == :left { "L" } else { "R" }}{p.level}{p.slot}")
-    .join(" ")
-}
-
 test "a beam's slots come in the order that they're passed, up an aisle and back down" {
   built = both_sides(span(0, 2), span(0, 1), span(0, 1))
     .map(block => Block { ..block, slots: span(0, 3) })
-  up = "0L00 0L01 0L02 0R02 0R01 0R00"
-  expect slot_route(Racks { built }, :snake) == "{up} 1L02 1L01 1L00 1R00 1R01 1R02"
-  expect slot_route(Racks { built }, :one_way) == "{up} 1L00 1L01 1L02 1R02 1R01 1R00"
+  up = "00L0.0 00L0.1 00L0.2 00R0.2 00R0.1 00R0.0"
+  expect route(Racks { built }, :snake) == "{up} 10L0.2 10L0.1 10L0.0 10R0.0 10R0.1 10R0.2"
+  expect route(Racks { built }, :one_way) == "{up} 10L0.0 10L0.1 10L0.2 10R0.2 10R0.1 10R0.0"
 }
 
 test "a beam is finished before the one above it, and can lack a slot" {
@@ -71,5 +70,5 @@ test "a beam is finished before the one above it, and can lack a slot" {
     missing: [Block { ..rack, levels: span(1, 2), slots: span(1, 2) }],
   }
 
-  expect slot_route(racks, :snake) == "0R02 0R01 0R00 0R12 0R10"
+  expect route(racks, :snake) == "00R0.2 00R0.1 00R0.0 00R1.2 00R1.0"
 }
