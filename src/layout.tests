@@ -249,12 +249,12 @@ test "an aisle is refused just if one side's rack lines all lie past the other's
     ..generated,
     numbering: each(model.Numbering.all),
     racks: generated.racks.first_items(each(0, 1, 3)) + sides,
-  }.without_stray_lines()
+  }.without_idle_areas()
 
   said = refusal(warehouse.layout())
   if warehouse.staggered_aisles().first() is some(aisle) {
     expect said.starts_with("0: in aisle {aisle}, every bay on one side is higher")
-    mended = warehouse.without_slips()
+    mended = warehouse.made_acceptable()
     expect refusal(mended.layout()) == "accepted" and mended.walk() == warehouse.walk()
   } else {
     expect said == "accepted"
@@ -299,7 +299,7 @@ test "racks count in full, before missing spaces and where they overlap" {
 test "racks are refused just if they're over the limit, at the line that takes them over" (
   generated: model.Warehouse,
 ) {
-  warehouse = generated.without_slips()
+  warehouse = generated.made_acceptable()
   over = each(0, 1)
   room = 2_000_000 - warehouse.spaces() + over
   last_bay = if warehouse.numbering == :per_side { room } else { 2 * room }

@@ -173,11 +173,22 @@ fn are_all_higher(these: [Spot], those: [Spot]) -> Bool {
   these.all(one => those.all(other => one.bay > other.bay))
 }
 
+// Mends each thing that the program would refuse in a generated warehouse. Those refusals have
+// their own tests.
+pub fn Warehouse.made_acceptable(self) -> Warehouse {
+  @without_idle_areas().without_staggered_aisles().with_enough_digits()
+}
+
+fn Warehouse.with_enough_digits(self) -> Warehouse {
+  is_crowded = (@slots else 1) > if @nearby is none { 2 } else { 1 }
+  Warehouse { ..self, has_three_digits: @has_three_digits or is_crowded }
+}
+
 // A staggered aisle keeps its spots, and is written as README.md says: a rack line makes its sides
 // overlap, and a missing line takes that rack out again.
-pub fn Warehouse.without_slips(self) -> Warehouse {
-  var mended = @without_stray_lines()
-  for aisle in mended.staggered_aisles() {
+fn Warehouse.without_staggered_aisles(self) -> Warehouse {
+  var mended = self
+  for aisle in @staggered_aisles() {
     front = @all_spots()
         .first_where(spot => spot.aisle == aisle and mended.racks.any(rack => rack.has(spot)))
       else panic("a staggered aisle has racks")
@@ -196,9 +207,9 @@ pub fn Warehouse.without_slips(self) -> Warehouse {
   mended
 }
 
-// The program refuses a rack whose bay is on the other side, and a gap that affects no rack. Those
-// have their own tests, as do slots that are too crowded for two digits.
-pub fn Warehouse.without_stray_lines(self) -> Warehouse {
+// An area is idle if its line would change nothing. A rack whose bay is on the other side loses its
+// `side`, and a gap that affects no rack is dropped.
+pub fn Warehouse.without_idle_areas(self) -> Warehouse {
   spots = @all_spots()
   racks = @racks.map(rack => {
     area = rack.within(self)
@@ -211,13 +222,7 @@ pub fn Warehouse.without_stray_lines(self) -> Warehouse {
     :tunnel(area, top) => Gap.tunnel(area.within(self), top)
   })
 
-  is_crowded = (@slots else 1) > if @nearby is none { 2 } else { 1 }
-  Warehouse {
-    ..self,
-    has_three_digits: @has_three_digits or is_crowded,
-    racks,
-    gaps: gaps.filter(gap => built.any(spot => gap.affects(spot))),
-  }
+  Warehouse { ..self, racks, gaps: gaps.filter(gap => built.any(spot => gap.affects(spot))) }
 }
 
 pub fn Warehouse.layout(self) -> Text {

@@ -106,7 +106,7 @@ test "every file matches the model, before and after some labels are installed" 
   one_in: model.Count,
 ) with scenarios {
   set_time_limit(120s)
-  check_two_runs(warehouse.without_slips(), one_in)
+  check_two_runs(warehouse.made_acceptable(), one_in)
 }
 
 test "any file from a run is refused as the installed labels, or else keeps all that are up" (
@@ -114,7 +114,7 @@ test "any file from a run is refused as the installed labels, or else keeps all 
   one_in: model.Count,
 ) with scenarios {
   set_time_limit(120s)
-  warehouse = generated.without_slips()
+  warehouse = generated.made_acceptable()
   spots = warehouse.walk()
   if spots.is_empty() { return }
   with_tool(() => {
@@ -169,7 +169,7 @@ test "every file matches the model in a full warehouse that has slots" with scen
   full = full_warehouse(each(model.Numbering.all))
   column = Area { aisles: none, is_left: none, bays: (3, 4), levels: none, slots: (2, 2) }
   warehouse = Warehouse { ..full, slots: each(2, 3), gaps: full.gaps + [:missing(column)] }
-  check_two_runs(warehouse.without_slips(), 2)
+  check_two_runs(warehouse.made_acceptable(), 2)
 }
 
 test "every file matches the model in a full warehouse that has compact barcodes" with scenarios {
@@ -211,8 +211,8 @@ test "a label stays installed just if its code still names its spot" (
   pattern: model.Pattern,
 ) with scenarios {
   set_time_limit(120s)
-  before = warehouse.without_slips()
-  check_renaming(before, Warehouse { ..before, numbering, pattern }.without_slips())
+  before = warehouse.made_acceptable()
+  check_renaming(before, Warehouse { ..before, numbering, pattern }.made_acceptable())
 }
 
 test "a label stays installed just if its code still names its spot, in a full warehouse"
