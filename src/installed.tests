@@ -25,14 +25,15 @@ fn whereabouts(text: Str, slots: List<Name> = []) -> List<Text> {
   })
 }
 
-test "a row says where its label hangs in any of five columns, and a blank cell says nothing" {
+test "a row says where its label hangs in any of six columns, and a blank cell says nothing" {
   text = """
-    from_front,note,level,location,bay,check,side,aisle
-    2,torn, a ,X,03,12,Left,1
-    , , ,Y,4,34,,
-    ,,,Z,,56,,
+    from_front,note,level,location,bay,check,side,aisle,slot
+    2,torn, a ,X,03,12,Left,1,R
+    , , ,Y,4,34,,,
+    ,,,Z,,56,,,
     """
-  expect whereabouts(text) == ["from_front=2 level=a bay=03 side=Left aisle=1", "bay=4", ""]
+  expect whereabouts(text, ["L", "R"])
+    == ["from_front=2 level=a bay=03 side=Left aisle=1 slot=R", "bay=4", ""]
 }
 
 test "the name of such a column can be in any case" {
