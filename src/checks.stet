@@ -2,6 +2,7 @@
 // from the numbers that are left, one that's as easy as it can be to tell from its neighbors.
 import random
 import ./board { Board, Nearby, Neighbor, are_nearby }
+import ./crowds { hemming_takes_a_crowd, is_crowded, is_hemmed_in }
 import ./racks { Place }
 import ./shares { Shares }
 import ./spoken { Check, Length, clash }
@@ -49,16 +50,6 @@ spec fn completes(board: Board, installed: Board, places: [Place], rules: Rules)
     and every place in places { board.checks.has(place) }
 }
 
-// Whether a place that needs a number is crowded by ones which are installed or come before it.
-spec fn is_crowded(place: Place, installed: Board, places: [Place], rules: Rules) -> Bool {
-  any at in 0..places.size {
-    places[at] == place and not installed.checks.has(place) and any crowd: List<Place> {
-      is_crowd(crowd, place, installed.nearby, spoken.pool_size(rules.length))
-        and every other in crowd { installed.checks.has(other) or places[..at].has(other) }
-    }
-  }
-}
-
 // Gives each place a number from its share, if it has one that's free, and otherwise settles it
 // within `moves`. With neither argument, this is the plain search.
 fn fill_in_order(
@@ -104,44 +95,6 @@ spec fn keeps(board: Board, installed: Board) -> Bool {
 // Whether each number that isn't installed is from the pool.
 spec fn adds_only(board: Board, installed: Board, pool: [Check]) -> Bool {
   every place, check in board.checks { installed.checks.has(place) or pool.has(check) }
-}
-
-// Whether these are enough neighbors to rule out every number. Each can rule out two.
-pub spec fn is_crowd(crowd: [Place], place: Place, nearby: Nearby, numbers: Int) -> Bool {
-  2 * crowd.size >= numbers
-    and crowd.all_distinct(other => other)
-    and every other in crowd { other != place and are_nearby(place, other, nearby) }
-}
-
-spec fn is_hemmed_in(board: Board, place: Place, pool: [Check]) -> Bool {
-  every check in pool {
-    any other, taken in board.checks {
-      other != place and are_nearby(place, other, board.nearby) and clash(check, taken)
-    }
-  }
-}
-
-proof fn hemming_takes_a_crowd(board: Board, place: Place, pool: [Check]) {
-  require pool.all_distinct(check => check)
-  claim if is_hemmed_in(board, place, pool) {
-    any crowd: List<Place> {
-      is_crowd(crowd, place, board.nearby, pool.size)
-        and every other in crowd { board.checks.has(other) }
-    }
-  }
-
-  if not is_hemmed_in(board, place, pool) { return }
-  crowd =
-    board.checks.keys().filter(other => other != place and are_nearby(place, other, board.nearby))
-  taken = crowd.map(other => board.checks.get(other) else :two(0, 0))
-  ruled_out = taken + taken.map(check => check.reversed())
-  prove every check in pool {
-    any each in taken { clash(check, each) }
-  }
-
-  prove every check in pool { ruled_out.has(check) }
-  pigeonhole(pool, check => check, ruled_out)
-  prove is_crowd(crowd, place, board.nearby, pool.size)
 }
 
 // How many numbers may be given out to settle one place.

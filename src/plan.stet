@@ -1,6 +1,7 @@
 // Works out every location of a layout. Each output is written from this one list.
 import ./board { are_nearby }
 import ./checks
+import ./crowds
 import ./installed { Label }
 import ./layout { Layout }
 import ./naming { Naming, is_code_text }
@@ -35,7 +36,7 @@ spec fn Refusal.is_deserved(self, layout: Layout) -> Bool {
     :no_number_left(place) => layout.racks.is_real(place)
       and not has_label(place, layout)
       and any crowd: List<Place> {
-        checks.is_crowd(crowd, place, layout.checks.nearby, spoken.pool_size(layout.checks.length))
+        crowds.is_crowd(crowd, place, layout.checks.nearby, spoken.pool_size(layout.checks.length))
           and every other in crowd {
             layout.racks.is_real(other)
               and (has_label(other, layout) or layout.racks.comes_before(other, place, layout.walk))
