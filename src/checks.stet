@@ -4,8 +4,9 @@ import random
 import ./board { Board, Nearby, Neighbor, are_nearby }
 import ./crowds { hemming_takes_a_crowd, is_crowded, is_hemmed_in }
 import ./racks { Place }
+import ./scoring { Scoring, least_taken, stands_apart }
 import ./shares { Shares }
-import ./spoken { Check, Length, clash }
+import ./spoken { Check, Length }
 
 // The same rules and places always get the same numbers, and another seed gives other ones.
 pub data Rules { length: Length = 2, nearby: Nearby = Nearby {}, seed: Int = 1 }
@@ -63,7 +64,7 @@ fn fill_in_order(
   claim if fails stuck { is_crowded(stuck.place, installed, places, rules) }
 
   pool = spoken.pool(rules.length)
-  has_slots = places.any(place => place.slot > 0)
+  scoring = Scoring.for_site(places)
   var board = copy installed, rng = random.new(rules.seed)
   for at, place in places {
     // The board has the installed labels as they were, and a number for each place so far, and no
@@ -80,11 +81,11 @@ fn fill_in_order(
         and choose_from_share(board, place, dealt.numbers_for(place, pool), start) is some(check) {
       board.put(place, check)
     } else {
-      settle(edit board, place, installed, pool, start, has_slots, moves)
+      settle(edit board, place, installed, pool, start, scoring, moves)
     }
   }
 
-  if has_slots { separate_all(edit board, places, installed, pool, shares) }
+  if scoring == :touching_first { separate_all(edit board, places, installed, pool, shares) }
   board
 }
 
@@ -114,7 +115,7 @@ fn settle(
   installed: Board,
   pool: [Check],
   start: Size,
-  has_slots: Bool,
+  scoring: Scoring,
   limit: Moves,
 ) {
   proved require keeps(board, installed) and not installed.checks.has(place)
@@ -150,7 +151,7 @@ fn settle(
     from = (start + 37 * moves) % pool.size
     moves += 1
     neighbors = board.neighbors(next)
-    if choose(next, neighbors, pool, from, has_slots) is some(check) {
+    if scoring.choose(next, neighbors, pool, from) is some(check) {
       board.put(next, check)
     } else {
       taken = least_taken(neighbors, installed, pool, from, times_displaced)
@@ -214,7 +215,8 @@ fn separate(edit board: Board, place: Place, installed: Board, pool: [Check]) {
     if has_other_rivals or installed.checks.has(rival) { continue }
     theirs =
       board.neighbors(rival).filter(each => each.place != place) + [Neighbor { place, check }]
-    if choose(rival, theirs, pool, at, true) is some(other) and stands_apart(rival, other, theirs) {
+    if Scoring.touching_first.choose(rival, theirs, pool, at) is some(other)
+        and stands_apart(rival, other, theirs) {
       prove every each, taken in board.checks {
         if each != rival and each != place and are_nearby(rival, each, board.nearby) {
           theirs.has(Neighbor { place: each, check: taken })
@@ -227,130 +229,17 @@ fn separate(edit board: Board, place: Place, installed: Board, pool: [Check]) {
   }
 }
 
-fn stands_apart(place: Place, check: Check, neighbors: [Neighbor]) -> Bool {
-  not neighbors.any(each => touches(place, each.place) and check.shares_a_digit_with(each.check))
-}
-
-// Returns the number that clashes with the fewest neighbors, and with no installed one. A neighbor
-// counts for more each time that it's displaced. Otherwise a few places could pass the same numbers
-// around forever, and never disturb the one that has another to go to.
-fn least_taken(
-  neighbors: [Neighbor],
-  installed: Board,
-  pool: [Check],
-  start: Int,
-  times_displaced: Map<Place, Int>,
-) -> Check? {
-  require 0 <= start < pool.size
-  claim if result is some(check) {
-    pool.has(check) and every each in neighbors {
-      not (installed.checks.has(each.place) and clash(check, each.check))
-    }
-  }
-
-  is_fixed = families_in_use(neighbors.filter(each => installed.checks.has(each.place)))
-  var costs = [0; spoken.families]
-  for each in neighbors {
-    costs[each.check.family()] += 1 + (times_displaced.get(each.place) else 0)
-  }
-
-  List
-    .filled_by(pool.size, step => pool[(start + step) % pool.size])
-    .filter(check => not is_fixed[check.family()])
-    .min_by(check => costs[check.family()])
-}
-
-// With many slots there are too many neighbors to go through again for each number.
-fn families_in_use(neighbors: [Neighbor]) -> [Bool; spoken.families] {
-  claim every check: Check {
-    result[check.family()] == any each in neighbors { clash(check, each.check) }
-  }
-
-  var is_used = [false; spoken.families]
-  for each in neighbors { is_used[each.check.family()] = true }
-  is_used
-}
-
 // A teen is the last resort, since no two numbers sound alike while every beam does without them.
 fn choose_from_share(board: Board, place: Place, share: [Check], start: Size) -> Check? {
   neighbors = board.neighbors(place)
   for is_teen in [false, true] {
     numbers = share.filter(check => check.is_teen() == is_teen)
     if numbers.is_empty() { continue }
-    if choose(place, neighbors, numbers, start % numbers.size, true) is some(check) { return check }
+    if Scoring.touching_first.choose(place, neighbors, numbers, start % numbers.size)
+        is some(check) {
+      return check
+    }
   }
 
   none
-}
-
-// Returns a number that clashes with no neighbor, and resembles as few as it can.
-fn choose(
-  place: Place,
-  neighbors: [Neighbor],
-  pool: [Check],
-  start: Int,
-  has_slots: Bool,
-) -> Check? {
-  require 0 <= start < pool.size
-  claim if result is some(check) {
-    pool.has(check) and every each in neighbors { not clash(check, each.check) }
-  }
-
-  claim if result is none {
-    every check in pool {
-      any each in neighbors { clash(check, each.check) }
-    }
-  }
-
-  // A digit that's shared with a touching slot outweighs all other resemblances. Without slots it
-  // doesn't, since that would change the numbers that such a layout has always had.
-  touching = if has_slots { neighbors.filter(each => touches(place, each.place)) } else { [] }
-  one_step = neighbors.filter(each => is_one_step(place, each.place))
-  is_used = families_in_use(neighbors)
-  var best: Check? = none, least = Int.max_value()
-  for step in 0..pool.size {
-    invariant if best is none {
-      every at in 0..pool.size {
-        if start <= at < start + step or at + pool.size < start + step {
-          any each in neighbors { clash(pool[at], each.check) }
-        }
-      }
-    }
-
-    candidate = pool[(start + step) % pool.size]
-    if is_used[candidate.family()] { continue }
-    penalty = neighbors.size * touching.count(each => candidate.shares_a_digit_with(each.check))
-
-    // This is quick to count, and rules out most numbers before every neighbor has to be tried.
-    at_least = penalty + one_step.count(each => candidate.shares_a_digit_with(each.check))
-    if best is not none and at_least >= least { continue }
-    resemblances = penalty + neighbors.count(each => resembles(place, candidate, each))
-    if resemblances == 0 { return candidate }
-    if best is none or resemblances < least {
-      best = candidate
-      least = resemblances
-    }
-  }
-
-  best
-}
-
-// A resemblance is allowed, but only if every number that's left has one.
-fn resembles(place: Place, check: Check, neighbor: Neighbor) -> Bool {
-  check.sounds_like(neighbor.check)
-    or (check.shares_a_digit_with(neighbor.check) and is_one_step(place, neighbor.place))
-}
-
-// Right above, below, beside or across, which is where a picker most often is by mistake. Every
-// slot of the beam that's across or in the next bay counts, since beams can differ in length.
-fn is_one_step(a: Place, b: Place) -> Bool {
-  across = if a.side == b.side { 0 } else { 1 }
-  touches(a, b)
-    or (a.aisle == b.aisle and a.level == b.level and (a.depth - b.depth).abs() + across == 1)
-}
-
-// The next slot on the same beam, or the same slot right above or below.
-fn touches(a: Place, b: Place) -> Bool {
-  (a.aisle, a.depth, a.side) == (b.aisle, b.depth, b.side)
-    and (a.level - b.level).abs() + (a.slot - b.slot).abs() == 1
 }
