@@ -45,6 +45,16 @@ pub fn Board.new(nearby: Nearby) -> Board {
   Board { nearby }
 }
 
+// Whether the board has each installed label's number.
+pub spec fn keeps(board: Board, installed: Board) -> Bool {
+  every place, check in installed.checks { board.checks.get(place) == check }
+}
+
+// Whether each number that isn't installed is from the pool.
+pub spec fn adds_only(board: Board, installed: Board, pool: [Check]) -> Bool {
+  every place, check in board.checks { installed.checks.has(place) or pool.has(check) }
+}
+
 fn around(position: Size, distance: Size, end: Size) -> Span {
   Span { start: max(position - distance, 0), end: min(position + distance + 1, end) }
 }
