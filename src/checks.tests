@@ -1,5 +1,7 @@
+import random
 import ./board { Board, Nearby }
 import ./racks { Block, Place, Racks, Side, Span }
+import ./search { NoNumberLeft, Strategy }
 import ./spoken { Check }
 
 fn warehouse(aisles: Size, depths: Size, levels: Size, slots: Size = 1) -> List<Place> {
@@ -193,10 +195,10 @@ test "new slots stand apart among installed labels that weren't numbered by shar
   places = warehouse(4, 10, 5, 5)
   rules = Rules { nearby: Nearby { bays: 1, levels: 1 }, seed: each(1..=5) }
   var rng = random.new(7)
-  earlier = fill_in_order(Board.new(rules.nearby), places, rules).checks
+  earlier = Strategy.displacing.fill(Board.new(rules.nearby), places, rules).checks
   installed = install(earlier, rules, _ => rng.chance(0.3))
   expect shared_digits(fill(installed, places, rules).checks)
-    <= shared_digits(fill_in_order(installed, places, rules).checks)
+    <= shared_digits(Strategy.displacing.fill(installed, places, rules).checks)
 }
 
 test "shelving that needs shares gets them, though another aisle's labels don't follow them" {
@@ -204,7 +206,7 @@ test "shelving that needs shares gets them, though another aisle's labels don't 
   pallets = warehouse(1, 20, 6)
   installed = fill(Board.new(rules.nearby), pallets, rules)
   places = pallets + warehouse(3, 20, 6, 4).filter(place => place.aisle > 0)
-  expect fill_in_order(installed, places, rules) fails NoNumberLeft { .. }
+  expect Strategy.displacing.fill(installed, places, rules) fails NoNumberLeft { .. }
   expect fill(installed, places, rules).checks.size == places.size
 }
 
