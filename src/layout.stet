@@ -3,13 +3,13 @@ import ./barcodes
 import ./board { Distance, Nearby }
 import ./checks
 import ./installed
-import ./naming { Bay, Mistake, Name, Naming, Numbering }
-import ./racks { Block, Place, Racks, Side, Span, Walk, max_spaces }
+import ./mistakes { LayoutError, Mistake, expected, no_slots }
+import ./naming { Bay, Name, Naming, Numbering }
+import ./racks { Block, Place, Racks, Side, Span, Walk }
 import ./rolls
+import ./size_limits
 import ./spoken { Check }
 import ./zpl
-
-const max_distance = 10_000
 
 pub data Layout {
   naming: Naming,
@@ -21,9 +21,6 @@ pub data Layout {
   printer: zpl.Printer = zpl.Printer {},
   installed: List<installed.Label> = [],
 }
-
-// `line` is none if the mistake is something that the file leaves out, or isn't on any one line.
-pub data LayoutError { line: Int?, message: Text }
 
 table Keyword | can_repeat: Bool {
   aisles      | false
@@ -245,12 +242,6 @@ fn Layout.apply(edit self, line: Line) {
   }
 }
 
-fn expected(what: Str) -> Mistake { Mistake { message: "expected {what}" } }
-
-fn no_slots() -> Mistake {
-  Mistake { message: "there's no 'slots' line to name the slots" }
-}
-
 fn read_number(word: Str) -> Size {
   if word.parse_digits(10) is some(digits) and Size.of(digits) is some(number) { return number }
   fail expected("a whole number, but found '{word}'")
@@ -260,10 +251,7 @@ fn read_distance(word: Str) -> Distance {
   claim if read_number(word) returns number { succeeds == (1 <= number <= 10_000) }
 
   distance = Distance.of(read_number(word)) else fail expected("a distance of at least 1")
-  if distance > max_distance {
-    fail Mistake { message: "a distance can be {max_distance.with_commas()} at most" }
-  }
-
+  if distance > size_limits.max_distance { fail size_limits.too_far() }
   distance
 }
 
@@ -273,7 +261,7 @@ fn read_names(words: [Text]) -> List<Name> {
   var names = List<Name>()
   for word in words {
     names.append(naming.expand_names(word))
-    if names.size > naming.max_names { fail naming.too_many_names() }
+    if names.size > size_limits.max_names { fail size_limits.too_many_names() }
   }
 
   var seen = Set<Text>()
@@ -422,11 +410,7 @@ fn Layout.add_rack(edit self, area: Area) {
   }
 
   spaces = @spaces + blocks.sum(block => block.size())
-  if spaces > max_spaces {
-    limit = "{max_spaces.with_commas()} spaces in all"
-    fail Mistake { message: "the 'rack' lines can describe {limit}, and this one takes them over" }
-  }
-
+  if spaces > size_limits.max_spaces { fail size_limits.too_many_spaces() }
   @spaces = Int(spaces)
   @racks.built.append(blocks)
 }

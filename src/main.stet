@@ -6,6 +6,7 @@ import system
 import ./barcodes
 import ./installed
 import ./layout { Layout }
+import ./mistakes { LayoutError }
 import ./plan { Location }
 import ./rolls
 import ./tables
@@ -46,7 +47,7 @@ fn read(file: cli.File) -> Text {
 }
 
 fn read_layout(file: cli.File, installed_files: [cli.File]) -> Layout {
-  var warehouse = layout.parse(read(file)) catch layout.LayoutError { line, message } {
+  var warehouse = layout.parse(read(file)) catch LayoutError { line, message } {
     fail Failure.refused(
       if line is some(number) { "{file}:{number}: {message}" } else { "{file}: {message}" }
     )

@@ -1,6 +1,8 @@
 // What the client calls each place: the names of aisles, levels and slots, the numbers of bays, and
 // the pattern that joins them into a code.
+import ./mistakes { Mistake }
 import ./racks { Place, Side, Span }
+import ./size_limits { max_names, too_many_names }
 
 // Either the two sides of an aisle take turns, as houses in a street do, or each counts from 1.
 pub table Numbering | word: Str {
@@ -115,17 +117,8 @@ pub fn Naming.describe(self, place: Place) -> Text {
   if @has_slots() { "{beam} slot {@slots[place.slot]}" } else { beam }
 }
 
-// A mistake in what the manager wrote.
-pub data Mistake { message: Text }
-
 pub fn is_name(word: Str) -> Bool {
   not word.is_empty() and word.bytes.all(byte => byte.is_letter() or byte.is_digit())
-}
-
-pub const max_names = 10_000
-
-pub fn too_many_names() -> Mistake {
-  Mistake { message: "a line can give {max_names.with_commas()} names at most" }
 }
 
 // Expands one name, or a range such as 01-12, A-F or P1-P20, which may count down.

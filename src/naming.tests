@@ -1,3 +1,4 @@
+import ./mistakes { Mistake }
 import ./racks { Place }
 
 fn names(word: Str) -> Text { expand_names(word).join(" ") }

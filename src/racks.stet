@@ -1,5 +1,6 @@
 // The shape of the warehouse: where its locations are, and the order in which a picker passes them.
 // Everything here is a position that counts from 0, and not a name that a client chose.
+import ./size_limits { max_spaces }
 
 // As seen from the front of the aisle, whichever way it's walked.
 pub type Side = left | right
@@ -85,9 +86,6 @@ fn Block.overlap(self, other: Block) -> Block? {
     slots: try @slots.overlap(other.slots),
   }
 }
-
-// The most that a layout's racks may describe.
-pub const max_spaces = 2_000_000
 
 pub fn Block.places(self) -> List<Place> {
   // Nothing has to list more places than a warehouse can have, and it could use up the memory.
