@@ -3,6 +3,7 @@ import csv
 import printf
 import ./board { Board, are_nearby }
 import ./checks { Rules }
+import ./names { are_same_name }
 import ./naming { Column, Naming }
 import ./racks { Place }
 import ./spoken { Check, clash }
@@ -15,21 +16,14 @@ pub data Cell { column: Column, text: Text }
 // Whether all that the label's row says is so of this place.
 pub spec fn Label.hangs_at(self, place: Place, naming: Naming) -> Bool {
   every cell in @whereabouts {
-    if naming.cell(place, cell.column) returns value { agree(cell.text, value) }
+    if naming.cell(place, cell.column) returns value { are_same_name(cell.text, value) }
   }
 }
 
 fn Label.wrong_cells(self, place: Place, naming: Naming) -> List<Cell> {
   claim result.is_empty() == @hangs_at(place, naming)
 
-  @whereabouts.filter(cell => not agree(cell.text, naming.cell(place, cell.column)))
-}
-
-// A spreadsheet may change a cell's case, and add or drop a number's leading zeros.
-fn agree(one: Str, other: Str) -> Bool {
-  one.equals_no_case_ascii(other)
-    or (one.bytes.all(byte => byte.is_digit())
-      and one.trim_start_chars("0") == other.trim_start_chars("0"))
+  @whereabouts.filter(cell => not are_same_name(cell.text, naming.cell(place, cell.column)))
 }
 
 // A label hangs at `spot`, and has its row from that day's import file. However the racks have been

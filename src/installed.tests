@@ -1,23 +1,6 @@
 import random
-import ./naming { Name, Naming }
-
-test agree {
-  "left", "left"                                   => true
-  "LEFT", "left"                                   => true
-  "left", "right"                                  => false
-  "1", "01"                                        => true
-  "001", "1"                                       => true
-  "0", "00"                                        => true
-  "0", "1"                                         => false
-  "10", "1"                                        => false
-  "1A", "01A"                                      => false
-  "01A", "1A"                                      => false
-  "P1", "P01"                                      => false
-  "+1", "1"                                        => false
-  "1.0", "1"                                       => false
-  "0123456789012345678901", "123456789012345678901" => true
-  "123456789012345678902", "123456789012345678901" => false
-}
+import ./names { Name }
+import ./naming { Naming }
 
 fn whereabouts(text: Str, slots: List<Name> = []) -> List<Text> {
   parse(text, Naming { aisles: [], levels: [], slots, pattern: [] }).map(label => {

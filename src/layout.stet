@@ -4,7 +4,8 @@ import ./board { Distance, Nearby }
 import ./checks
 import ./installed
 import ./mistakes { LayoutError, Mistake, expected, no_slots }
-import ./naming { Bay, Name, Naming, Numbering }
+import ./names { Name, expand_names, position_of, read_names }
+import ./naming { Bay, Naming, Numbering }
 import ./racks { Block, Place, Racks, Side, Span, Walk }
 import ./rolls
 import ./size_limits
@@ -255,29 +256,6 @@ fn read_distance(word: Str) -> Distance {
   distance
 }
 
-fn read_names(words: [Text]) -> List<Name> {
-  claim if succeeds { result.size <= 10_000 }
-
-  var names = List<Name>()
-  for word in words {
-    names.append(naming.expand_names(word))
-    if names.size > size_limits.max_names { fail size_limits.too_many_names() }
-  }
-
-  var seen = Set<Text>()
-  for name in names {
-    if not seen.add(name_key(name)) { fail Mistake { message: "'{name}' is named twice" } }
-  }
-
-  names
-}
-
-// Names that an installed label's row couldn't tell apart have the same key.
-fn name_key(name: Str) -> Text {
-  if name.bytes.all(byte => byte.is_digit()) { return name.trim_start_chars("0") }
-  name.upper_ascii()
-}
-
 // The part of the warehouse that a line picks out. What it doesn't mention is taken whole.
 type Area {
   aisles: Span? = none,
@@ -329,7 +307,7 @@ fn read_aisles(word: Str, aisles: [Name]) -> Span {
   claim if read_span(word, aisles, "aisles") returns span {
     (fails or result == span)
       and fails == any aisle in aisles {
-        naming.expand_names(word) returns given
+        expand_names(word) returns given
           and given.has(aisle)
           and not aisles[span.start..span.end].has(aisle)
       }
@@ -338,7 +316,7 @@ fn read_aisles(word: Str, aisles: [Name]) -> Span {
   between = read_span(word, aisles, "aisles")
 
   // A range that the `aisles` line would refuse, such as Dock-03, gives no names there.
-  counted = naming.expand_names(word) catch Mistake { .. } { return between }
+  counted = expand_names(word) catch Mistake { .. } { return between }
   left_out = Set.of(counted).difference(Set.of(aisles[between.start..between.end]))
   if not left_out.is_empty() and aisles.first_where(name => left_out.has(name)) is some(aisle) {
     reason = "which isn't between its ends on the 'aisles' line"
@@ -354,11 +332,6 @@ fn read_span(word: Str, names: [Text], what: Str) -> Span {
   from = position_of(first, names, what)
   to = position_of(last else first, names, what)
   Span { start: min(from, to), end: max(from, to) + 1 }
-}
-
-fn position_of(name: Str, names: [Text], what: Str) -> Size {
-  names.find_where(each => each == name)
-    else fail Mistake { message: "'{name}' isn't on the '{what}' line" }
 }
 
 fn read_bays(word: Str) -> (Bay, Bay) {

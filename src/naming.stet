@@ -1,8 +1,8 @@
 // What the client calls each place: the names of aisles, levels and slots, the numbers of bays, and
 // the pattern that joins them into a code.
 import ./mistakes { Mistake }
+import ./names { Name }
 import ./racks { Place, Side, Span }
-import ./size_limits { max_names, too_many_names }
 
 // Either the two sides of an aisle take turns, as houses in a street do, or each counts from 1.
 pub table Numbering | word: Str {
@@ -38,7 +38,6 @@ pub fn Numbering.depths(self, side: Side, first: Bay, last: Bay) -> Span {
   }
 }
 
-pub type Name = Text where is_name(it)
 pub type Literal = Text where is_code_text(it)
 pub type Piece = literal(Literal) | aisle | side | bay(width: Int) | level | slot
 
@@ -115,62 +114,6 @@ pub fn Naming.describe(self, place: Place) -> Text {
   bay = "aisle {@aisles[place.aisle]} {place.side.name} bay {@bay(place)}"
   beam = "{bay} level {@levels[place.level]}"
   if @has_slots() { "{beam} slot {@slots[place.slot]}" } else { beam }
-}
-
-pub fn is_name(word: Str) -> Bool {
-  not word.is_empty() and word.bytes.all(byte => byte.is_letter() or byte.is_digit())
-}
-
-// Expands one name, or a range such as 01-12, A-F or P1-P20, which may count down.
-pub fn expand_names(word: Str) -> List<Name> {
-  (first, rest) = word.cut('-')
-  last = rest else first
-  if not is_name(first) or not is_name(last) {
-    fail Mistake { message: "'{word}' isn't a name of letters and digits, or a range of them" }
-  }
-
-  if first == last { return [first] }
-  names = count_numbers(first, last) else count_letters(first, last)
-  names else fail Mistake { message: "can't count from {first} to {last}" }
-}
-
-// Keeps the leading zeros of the lower end, as in 08, 09, 10.
-fn count_numbers(first: Str, last: Str) -> List<Name>? {
-  (prefix, from_digits) = split_number(first)
-  (last_prefix, to_digits) = split_number(last)
-  from = try from_digits.to_int()
-  to = try to_digits.to_int()
-  width = min(from_digits.size, to_digits.size)
-  is_spelled_alike = prefix == last_prefix
-    and from.zero_pad(width) == from_digits
-    and to.zero_pad(width) == to_digits
-  if not is_spelled_alike { return none }
-  count(from, to).map(number => "{prefix}{number.zero_pad(width)}")
-}
-
-fn split_number(name: Str) -> (Str, Str) {
-  var at = name.size
-  while at > 0 and name[at - 1].is_digit() { at -= 1 }
-  (name[..at], name[at..])
-}
-
-// Only the last letter changes, as in AA-AD.
-fn count_letters(first: Str, last: Str) -> List<Name>? {
-  prefix = first[..first.size - 1]
-  if last[..last.size - 1] != prefix { return none }
-  (from, to) = (first[first.size - 1], last[last.size - 1])
-  if (from, to) is not ('A'..='Z', 'A'..='Z') | ('a'..='z', 'a'..='z') { return none }
-  count(from, to).map(letter => "{prefix}{Char(u8(letter))}")
-}
-
-fn count(from: Int, to: Int) -> List<Int> {
-  claim succeeds == ((to - from).abs() + 1 <= 10_000)
-
-  if (to - from).abs() >= max_names { fail too_many_names() }
-  var numbers = List<Int>()
-  for number in min(from, to)..=max(from, to) { numbers.push(number) }
-  if from > to { numbers.reverse() }
-  numbers
 }
 
 // Labels escape nothing, so zpl.stet has to prove that a printer takes none of these for a command.

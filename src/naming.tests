@@ -1,21 +1,6 @@
 import ./mistakes { Mistake }
+import ./names { expand_names }
 import ./racks { Place }
-
-fn names(word: Str) -> Text { expand_names(word).join(" ") }
-
-test "a range counts numbers or letters, up or down" {
-  expect names("Dock") == "Dock"
-  expect names("08-11") == "08 09 10 11"
-  expect names("P8-P10") == "P8 P9 P10"
-  expect names("10-8") == "10 9 8"
-  expect names("AA-AC") == "AA AB AC"
-  expect names("c-a") == "c b a"
-}
-
-test "a range whose ends don't match is refused" {
-  word = each("A-3", "A1-B3", "A-c", "AY-BB", "1-03", "A-", "-", "A-B-C", "É")
-  expect expand_names(word) fails Mistake { .. }
-}
 
 fn code(pattern: Str, numbering: Numbering) -> Text {
   naming = Naming {
@@ -61,14 +46,4 @@ test "a name has just letters and digits, and a pattern may add some punctuation
   (upper, lower) = ("ABCDEFGHIJKLMNOPQRSTUVWXYZ", "abcdefghijklmnopqrstuvwxyz")
   expect in_names == "0123456789{upper}{lower}"
   expect in_patterns == " +-./0123456789:{upper}_{lower}"
-}
-
-test "a range is refused, or has names and runs from its first end to its last" {
-  ends = ["0", "1", "9", "00", "09", "10", "A", "Z", "a", "z", "A0", "A9", "A10", "1A", "1Z", "AZ"]
-  for first in ends {
-    for last in ends {
-      all = expand_names("{first}-{last}") catch _ { continue }
-      expect all.first() == first and all.last() == last and Set.of(all).size == all.size
-    }
-  }
 }
