@@ -3,6 +3,7 @@ import ./barcodes
 import ./board { Distance, Nearby }
 import ./checks
 import ./installed
+import ./lines { Keyword, Line, read_lines }
 import ./mistakes { LayoutError, Mistake, expected, no_slots }
 import ./names { Name, expand_names, position_of, read_names }
 import ./naming { Bay, Naming, Numbering }
@@ -23,57 +24,14 @@ pub data Layout {
   installed: List<installed.Label> = [],
 }
 
-table Keyword | can_repeat: Bool {
-  aisles      | false
-  levels      | false
-  slots       | false
-  sides       | false
-  numbering   | false
-  pattern     | false
-  walk        | false
-  digits      | false
-  nearby      | false
-  seed        | false
-  reach       | false
-  roll        | false
-  dpi         | false
-  feed        | false
-  barcode     | false
-  rack        | true
-  missing     | true
-  tunnel      | true
-  installed   | true
-}
-
-// The pattern refers to the slots, racks and the reach to the names, and gaps to the racks, so the
-// lines are read in this order.
-table stage(keyword: Keyword) -> Int {
-  :slots              => 0
-  :rack or :reach     => 2
-  :missing or :tunnel => 3
-  else                => 1
-}
-
-// `value` is all that follows the keyword, as it was typed, since the spaces in a code matter.
-type Line { number: Int, keyword: Keyword, value: Text }
-
-fn Line.words(self) -> List<Text> { @value.words().map(word => "{word}") }
-
 pub fn parse(text: Str) -> Layout {
   // The racks, missing spaces and tunnels are just what their lines describe, in any order.
   claim if succeeds { has_areas_of(result, read_lines(text)) }
   claim if succeeds { result.is_within_limits() }
   claim if succeeds { not result.may_be_numbered_around() }
 
-  lines = read_lines(text)
-  for needed in [Keyword.aisles, :levels, :pattern, :rack] {
-    if not lines.any(line => line.keyword == needed) {
-      fail LayoutError { line: none, message: "there's no '{needed.name}' line" }
-    }
-  }
-
   var layout = Layout { naming: Naming { aisles: [], levels: [], pattern: [] } }
-  staged = lines.sorted_by(line => stage(line.keyword))
+  staged = read_lines(text).sorted_by(line => Int(line.keyword.stage))
   for at, line in staged {
     invariant has_areas_of(layout, staged[..at]) and layout.is_within_limits()
 
@@ -114,7 +72,7 @@ spec fn has_areas_of(layout: Layout, lines: [Line]) -> Bool {
   every keyword: Keyword {
     every place: Place {
       layout.is_marked(keyword, place) == any line in lines {
-        line.keyword == keyword and line.describes(place, layout.naming)
+        line.keyword == keyword and describes(line, place, layout.naming)
       }
     }
   }
@@ -130,57 +88,21 @@ spec fn Layout.is_marked(self, keyword: Keyword, place: Place) -> Bool {
   }
 }
 
-spec fn Line.describes(self, place: Place, names: Naming) -> Bool {
-  @keyword is :rack | :missing | :tunnel
-    and read_area(@words(), names) returns area
+spec fn describes(line: Line, place: Place, names: Naming) -> Bool {
+  line.keyword is :rack | :missing | :tunnel
+    and read_area(line.words(), names) returns area
     and area.holds(place, names)
 }
 
-fn read_lines(text: Str) -> List<Line> {
-  var lines = List<Line>()
-  for index, line in text.replace("\r\n", "\n").replace("\r", "\n").lines() {
-    number = index + 1
-    content = without_comment(line).trim()
-    first = content.words().first() else continue
-    value = content.trim_prefix(first).trim_start()
-    keyword = Keyword.from_name(first) else {
-      known = Keyword.all.map(each => each.name).join(", ")
-      fail LayoutError { line: number, message: "'{first}' isn't one of: {known}" }
-    }
-
-    if value.is_empty() {
-      fail LayoutError { line: number, message: "'{first}' needs something after it" }
-    }
-
-    if not keyword.can_repeat
-        and lines.first_where(each => each.keyword == keyword) is some(other) {
-      fail LayoutError { line: number, message: "'{first}' is already on line {other.number}" }
-    }
-
-    lines.push(Line { number, keyword, value })
-  }
-
-  lines
-}
-
-// A comment begins with a word that begins with #.
-fn without_comment(line: Str) -> Str {
-  for at, byte in line.bytes {
-    if byte == '#' and (at == 0 or line[at - 1].is_space()) { return line[..at] }
-  }
-
-  line
-}
-
 fn Layout.apply(edit self, line: Line) {
-  claim if stage(line.keyword) > 1 { @naming == old @naming }
+  claim if line.keyword.stage is :racks_and_reach | :gaps { @naming == old @naming }
   claim if succeeds and (old self).is_within_limits() { @is_within_limits() }
   claim if succeeds {
     every kind: Keyword {
       every place: Place {
         @is_marked(kind, place)
           == ((old self).is_marked(kind, place)
-            or (kind == line.keyword and line.describes(place, @naming)))
+            or (kind == line.keyword and describes(line, place, @naming)))
       }
     }
   }

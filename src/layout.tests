@@ -1,6 +1,7 @@
 import random
 import ./board { Nearby }
 import ./checks
+import ./lines { Keyword }
 import ./model
 import ./racks { Place }
 
