@@ -1,16 +1,14 @@
 // Reads the manager's layout file. Each line begins with a keyword, and they can be in any order.
-import ./barcodes
-import ./board { Distance, Nearby }
 import ./checks
 import ./installed
 import ./lines { Keyword, Line, read_lines }
 import ./mistakes { LayoutError, Mistake, expected, no_slots }
 import ./names { Name, expand_names, position_of, read_names }
-import ./naming { Bay, Naming, Numbering }
+import ./naming { Bay, Naming }
 import ./racks { Block, Place, Racks, Side, Span, Walk }
 import ./rolls
 import ./size_limits
-import ./spoken { Check }
+import ./values
 import ./zpl
 
 pub data Layout {
@@ -118,64 +116,22 @@ fn Layout.apply(edit self, line: Line) {
       @naming.left = left
       @naming.right = right
     }
-    :numbering => {
-      @naming.numbering = Numbering.all.first_where(numbering => numbering.word == value)
-        else fail expected("odd-left, odd-right or per-side")
-    }
-    :pattern => {
-      @naming.pattern = naming.parse_pattern(value)
-      if @naming.pattern.has(:slot) and not @naming.has_slots() { fail no_slots() }
-    }
-    :walk => @walk = match value {
-      "snake" => :snake
-      "one-way" => :one_way
-      else => fail expected("snake or one-way")
-    }
-    :digits => {
-      @checks.length = spoken.Length.of(read_number(value)) else fail expected("2 or 3 digits")
-    }
-    :nearby => {
-      ["bays", bays, "levels", levels] = words else fail expected("'nearby bays N levels N'")
-      @checks.nearby = Nearby { bays: read_distance(bays), levels: read_distance(levels) }
-    }
-    :seed => @checks.seed = read_number(value)
+    :numbering => @naming.numbering = values.read_numbering(value)
+    :pattern => @naming.pattern = values.read_pattern(value, @naming)
+    :walk => @walk = values.read_walk(value)
+    :digits => @checks.length = values.read_length(value)
+    :nearby => @checks.nearby = values.read_nearby(words)
+    :seed => @checks.seed = values.read_number(value)
     :reach => @rolls.levels_in_reach = position_of(value, @naming.levels, "levels") + 1
-    :roll => {
-      @rolls.size = rolls.RollSize.of(read_number(value)) else fail expected("at least 1 label")
-    }
-    :dpi => @printer.dpi = zpl.Dpi.of(read_number(value)) else fail expected("203 or 300")
-    :feed => @printer.is_rewound = match value {
-      "direct" => false
-      "rewound" => true
-      else => fail expected("direct or rewound")
-    }
-    :barcode => {
-      @printer.barcode_style = barcodes.Style.from_name(value) else fail expected("full or compact")
-    }
+    :roll => @rolls.size = values.read_roll_size(value)
+    :dpi => @printer.dpi = values.read_dpi(value)
+    :feed => @printer.is_rewound = values.read_is_rewound(value)
+    :barcode => @printer.barcode_style = values.read_barcode_style(value)
     :rack => @add_rack(read_area(words, @naming))
     :missing => @add_missing(read_area(words, @naming))
     :tunnel => @add_tunnel(read_area(words, @naming))
-    :installed => {
-      if words.size < 2 { fail expected("a code and its check number") }
-      digits = words[words.size - 1]
-      code = value.trim_suffix(digits).trim_end()
-      check = Check.read(digits) else fail expected("2 or 3 digits, but found '{digits}'")
-      @installed.push(installed.Label { code, check })
-    }
+    :installed => @installed.push(values.read_label(value, words))
   }
-}
-
-fn read_number(word: Str) -> Size {
-  if word.parse_digits(10) is some(digits) and Size.of(digits) is some(number) { return number }
-  fail expected("a whole number, but found '{word}'")
-}
-
-fn read_distance(word: Str) -> Distance {
-  claim if read_number(word) returns number { succeeds == (1 <= number <= 10_000) }
-
-  distance = Distance.of(read_number(word)) else fail expected("a distance of at least 1")
-  if distance > size_limits.max_distance { fail size_limits.too_far() }
-  distance
 }
 
 // The part of the warehouse that a line picks out. What it doesn't mention is taken whole.
@@ -264,7 +220,7 @@ fn read_bays(word: Str) -> (Bay, Bay) {
 }
 
 fn read_bay(word: Str) -> Bay {
-  Bay.of(read_number(word)) else fail expected("a bay number from 1 up, but found '{word}'")
+  Bay.of(values.read_number(word)) else fail expected("a bay number from 1 up, but found '{word}'")
 }
 
 // Returns a block for each side that the area has bays on.
