@@ -27,7 +27,7 @@ pub fn parse(text: Str) -> Layout {
   // The racks, missing spaces and tunnels are just what their lines describe, in any order.
   claim if succeeds { has_areas_of(result, read_lines(text)) }
   claim if succeeds { result.is_within_limits() }
-  claim if succeeds { not result.may_be_numbered_around() }
+  claim if succeeds { not result.has_staggered_aisle() }
 
   var layout = Layout { naming: Naming { aisles: [], levels: [], pattern: [] } }
   staged = read_lines(text).sorted_by(line => Int(line.keyword.stage))
@@ -37,26 +37,8 @@ pub fn parse(text: Str) -> Layout {
     layout.apply(line) catch Mistake { message } { fail LayoutError { line: line.number, message } }
   }
 
-  layout.check_sides()
+  layout.refuse_staggered_aisle()
   layout
-}
-
-// Bays that go up one side and back down the other look like a staggered aisle. Those that face
-// each other would be taken to be far apart, and could get the same number.
-spec fn Layout.may_be_numbered_around(self) -> Bool {
-  @naming.numbering == :per_side and any aisle: Size { @racks.is_staggered(aisle) }
-}
-
-fn Layout.check_sides(self) {
-  claim fails == @may_be_numbered_around()
-
-  if @naming.numbering == :per_side and @racks.first_staggered_aisle() is some(aisle) {
-    fail LayoutError {
-      line: none,
-      message: "in aisle {@naming.aisles[aisle]}, every bay on one side is higher than every bay "
-        + "on the other, but with 'per-side' both sides count from the front",
-    }
-  }
 }
 
 spec fn Layout.is_within_limits(self) -> Bool {
@@ -192,4 +174,22 @@ fn Layout.add_tunnel(edit self, area: Area) {
 
   @check_for_rack(Area { ..area, levels: Span { start: 0, end: Size.largest() } })
   @racks.tunnels.append(area.blocks(@naming))
+}
+
+// With `per-side`, a staggered aisle may really have bays that go up one side and back down the
+// other. Those that face each other would be taken to be far apart, and could get the same number.
+spec fn Layout.has_staggered_aisle(self) -> Bool {
+  @naming.numbering == :per_side and any aisle: Size { @racks.is_staggered(aisle) }
+}
+
+fn Layout.refuse_staggered_aisle(self) {
+  claim fails == @has_staggered_aisle()
+
+  if @naming.numbering == :per_side and @racks.first_staggered_aisle() is some(aisle) {
+    fail LayoutError {
+      line: none,
+      message: "in aisle {@naming.aisles[aisle]}, every bay on one side is higher than every bay "
+        + "on the other, but with 'per-side' both sides count from the front",
+    }
+  }
 }
