@@ -7,8 +7,8 @@ import ./barcodes
 import ./installed
 import ./layout { Layout }
 import ./mistakes { LayoutError }
+import ./output
 import ./plan { Location }
-import ./rolls
 import ./tables
 import ./zpl
 
@@ -77,7 +77,7 @@ fn list(warehouse: Layout) {
 
 // The folder appears whole or not at all, so its rolls and its import file are always from one run.
 // An earlier run's is never replaced, since it may be the only record of what's on the racks.
-fn save(folder: cli.File, files: [(Text, Text)]) {
+fn save(folder: cli.File, files: [output.File]) {
   options = system.TreeOptions {
     max_total_bytes: Size.largest(),
     max_entries: Size.largest(),
@@ -86,7 +86,7 @@ fn save(folder: cli.File, files: [(Text, Text)]) {
   }
 
   file_trees.save_tree_with(folder.path(), options, (edit tree) => {
-    for (name, text) in files { tree.add_file(name, fill: add => add(text)) }
+    for file in files { tree.add_file(file.name, fill: add => add(file.text)) }
   }) catch e {
     fail Failure.write_failed("can't write {folder}: {e}")
   }
@@ -100,35 +100,15 @@ fn write(warehouse: Layout, folder: cli.File) {
   }
 
   locations = make_plan(warehouse)
-  if warehouse.printer.barcode_style == :compact {
-    barcodes.check_compact(locations) catch refusal { fail Failure.refused(refusal.explain()) }
+  made = output.make(locations, warehouse) catch e {
+    fail Failure.refused(match e {
+      barcodes.Refusal(refusal) => refusal.explain()
+      zpl.CodeTooLong(refusal) => refusal.explain()
+    })
   }
 
-  all_rolls = rolls.divide(locations, warehouse.rolls.size)
-  var files: List<(Text, Text)> = [
-    ("import.csv", tables.import_file(locations, warehouse.naming)),
-    ("rolls.csv", tables.roll_sheet(all_rolls, warehouse)),
-  ]
-  for index, roll in all_rolls {
-    // The names sort in the order that the rolls are used.
-    number = (index + 1).zero_pad("{all_rolls.size}".size)
-    aisle = warehouse.naming.aisles[roll.labels[0].place.aisle]
-    text = zpl.roll_file(roll, index + 1, warehouse) catch zpl.CodeTooLong { code } {
-      fail Failure.refused(
-        "{code} won't fit on a label, which holds {zpl.max_code_size} characters"
-      )
-    }
-
-    files.push(("roll-{number}-aisle-{aisle}.zpl", text))
-  }
-
-  save(folder, files)
-  kept = locations.count(location => location.is_installed)
-  total = locations.size.with_noun("location", "locations")
-  printed = (locations.size - kept).with_noun("new label", "new labels")
-  on_rolls = all_rolls.size.with_noun("roll", "rolls")
-  summary = "{total}: {printed} on {on_rolls}, and {kept.with_commas()} already installed\n"
-  io.with_stdout(print => print(summary)) catch e {
+  save(folder, made.files)
+  io.with_stdout(print => print(made.summary)) catch e {
     fail Failure.write_failed("{folder} is complete, but its summary was lost: {e.text()}")
   }
 }

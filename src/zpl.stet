@@ -18,9 +18,13 @@ const label_height = 406
 const margin = 24
 
 // A longer code would need bars thinner than a hundredth of an inch, which scan badly.
-pub const max_code_size = 31
+const max_code_size = 31
 
 pub data CodeTooLong { code: Text }
+
+pub fn CodeTooLong.explain(self) -> Text {
+  "{@code} won't fit on a label, which holds {max_code_size} characters"
+}
 
 // `number` counts the rolls from 1.
 pub fn roll_file(roll: Roll, number: Int, layout: Layout) -> Text {
