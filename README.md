@@ -1,49 +1,18 @@
 # racklabels
 
-Turns a description of a warehouse's racks into location codes, spoken check numbers, label rolls and
-an import file. Build it with `stet build -o racklabels`.
+racklabels makes the location labels for a warehouse's racks, as when a new client moves in. You
+describe the aisles, bays and levels, and the client's pattern for codes. It gives every location a code
+and a check number, and writes rolls of labels for the printer and an import file for the warehouse's
+system.
 
-    ./racklabels list examples/acme.layout
-    ./racklabels write examples/acme.layout --out acme
+A check number is two or three digits that are printed on the label. A picker who is sent to a location
+reads its number aloud, and the system compares that with the one it expects. Nearby locations never
+share a number or have its digits reversed, so a picker who is a shelf too high, or facing the wrong
+side of the aisle, is caught before taking anything.
 
-`list` prints every location in walking order. `write` makes a new folder, whole or not at all:
+## Labeling a warehouse
 
-| File | What it has |
-|-|-|
-| import.csv | Every location in walking order: sequence, location, check, aisle, side, bay, level, slot if the layout has slots, whether its label is new or installed, and from_front. That's which bay it is along its own side, counted from 1 at the front, whether or not the bays before it have racks |
-| roll-1-aisle-01.zpl, … | The new labels in the order they're stuck on, for a ZPL printer with 4 by 2 inch stock. Each has the code, its barcode and the check number. Each aisle starts a new roll |
-| rolls.csv | Where each label of each roll goes, for the crew or a print shop |
-
-A label goes on its shelf's beam. If the shelf is high or over a tunnel, it has an up arrow and the
-level's name, and goes on the bay's upright at eye height. A slot's also has its own name, as in
-`LEVEL C SLOT 2`.
-
-**Keep import.csv.** Any change to the layout can change the numbers of labels that aren't declared
-as installed. So once they're on the racks, pass that file with every later run, and only new
-locations get labels. To replace a label, or take out its location, delete its row from a copy.
-
-    ./racklabels write examples/acme.layout --installed acme/import.csv --out acme-2
-
-`--installed` takes a CSV file with the columns `location` and `check`, and can be repeated. The
-exit code is 1 if the layout or an installed label is refused, 2 for a wrong command line or a file
-that can't be read, and 3 if the folder, the list or the summary can't be written.
-
-rolls.csv won't do in place of import.csv, since it has only one run's new labels. So a file that has
-both the columns `roll` and `position`, in any case, is refused, even if it has no rows.
-
-If the file has any of the columns `aisle`, `side`, `bay`, `level`, `slot` and `from_front`, each such
-cell has to agree with the location that the row's code names today. Case, spaces around the cell and
-a number's leading zeros are ignored, and a blank cell says nothing. With no `slots` line, the column
-`slot` is ignored. So a new `numbering` or pattern that gives an installed code to another place is
-refused, with a line for each such label. Delete its row to get a new label, or blank those cells if
-the label does hang in the right place. That check has two limits:
-- A label that comes with no place, as on an `installed` line, is taken on trust. An older import.csv,
-  which has no `from_front`, is checked only on the columns that it has, so it may not show a change
-  to or from `per-side`.
-- Aisles, levels and slots are compared by name, so giving their names to other aisles, levels or
-  slots can't be seen.
-
-## The layout file
+First, describe the racks in a layout file. This one is examples/acme.layout:
 
     # Acme moves into four aisles.
     aisles 01-04
@@ -57,7 +26,61 @@ the label does hang in the right place. That check has two limits:
 
     installed AC-01-01-A 47
 
-Lines can be in any order, and the first four of these are required.
+The last line says that one label is on the racks already, and has to keep its number, 47.
+
+Build the program, and use `list` to see the locations in the order that a picker walks past them:
+
+    $ stet build -o racklabels
+    $ ./racklabels list examples/acme.layout | head -n 8
+    sequence  location    check  aisle  side   bay  level  label
+    1         AC-01-01-A  47     01     left   1    A      installed
+    2         AC-01-01-B  56     01     left   1    B      new
+    3         AC-01-01-C  61     01     left   1    C      new
+    4         AC-01-01-D  45     01     left   1    D      new
+    5         AC-01-01-E  72     01     left   1    E      new
+    6         AC-01-02-A  22     01     right  2    A      new
+    7         AC-01-02-B  17     01     right  2    B      new
+
+When the list looks right, `write` puts the labels in a new folder:
+
+    $ ./racklabels write examples/acme.layout --out acme
+    301 locations: 300 new labels on 4 rolls, and 1 already installed
+    $ ls -1 acme
+    import.csv
+    roll-1-aisle-01.zpl
+    roll-2-aisle-02.zpl
+    roll-3-aisle-03.zpl
+    roll-4-aisle-04.zpl
+    rolls.csv
+
+Send the .zpl files to the label printer, give rolls.csv to the crew that sticks the labels on, and load
+import.csv into the warehouse's system.
+
+### Extending the racks
+
+**Keep import.csv.** Any change to the layout can change the numbers of labels that aren't declared
+as installed. So once they're on the racks, pass that file to the next run with `--installed`. Those
+labels then keep their numbers, and only new locations get labels. Here aisle 04 gains two bays:
+
+    $ cp examples/acme.layout longer.layout
+    $ echo 'rack aisle 04 side left bays 13-15 levels A-C' >> longer.layout
+    $ ./racklabels write longer.layout --installed acme/import.csv --out acme-2
+    307 locations: 6 new labels on 1 roll, and 301 already installed
+    $ cat acme-2/rolls.csv
+    roll,position,location,check,aisle,side,bay,level,stick_on,arrow
+    1,1,AC-04-15-A,35,04,left,15,A,beam,none
+    1,2,AC-04-15-B,54,04,left,15,B,beam,none
+    1,3,AC-04-15-C,97,04,left,15,C,upright,up
+    1,4,AC-04-13-A,50,04,left,13,A,beam,none
+    1,5,AC-04-13-B,91,04,left,13,B,beam,none
+    1,6,AC-04-13-C,80,04,left,13,C,upright,up
+
+acme-2/import.csv has all 307 locations, so it's the one to pass next time. To replace a label, or to
+take its location out of the layout, delete its row from a copy of that file.
+
+## The layout file
+
+Each line begins with a keyword. Lines can be in any order, and the first four of these are required.
 
 | Line | Meaning | Default |
 |-|-|-|
@@ -156,6 +179,55 @@ An installed label is declared by its whole code, and isn't printed again becaus
 program can't tell which barcode an installed label carries.** To replace one that has the other kind,
 delete its row.
 
+## Installed labels
+
+`--installed` takes a CSV file with the columns `location` and `check`. It works with both commands, and
+can be repeated.
+
+rolls.csv won't do in place of import.csv, since it has only one run's new labels. So a file that has
+both the columns `roll` and `position`, in any case, is refused, even if it has no rows.
+
+If the file has any of the columns `aisle`, `side`, `bay`, `level`, `slot` and `from_front`, each such
+cell has to agree with the location that the row's code names today. Case, spaces around the cell and
+a number's leading zeros are ignored, and a blank cell says nothing. With no `slots` line, the column
+`slot` is ignored. So a new `numbering` or pattern that gives an installed code to another place is
+refused, with a line for each such label. Delete its row to get a new label, or blank those cells if
+the label does hang in the right place. That check has two limits:
+- A label that comes with no place, as on an `installed` line, is taken on trust. An older import.csv,
+  which has no `from_front`, is checked only on the columns that it has, so it may not show a change
+  to or from `per-side`.
+- Aisles, levels and slots are compared by name, so giving their names to other aisles, levels or
+  slots can't be seen.
+
+## What the commands write
+
+`list` prints every location in walking order. `write` makes a new folder of these files, whole or not
+at all:
+
+| File | What it has |
+|-|-|
+| import.csv | Every location in walking order: sequence, location, check, aisle, side, bay, level, slot if the layout has slots, whether its label is new or installed, and from_front. That's which bay it is along its own side, counted from 1 at the front, whether or not the bays before it have racks |
+| roll-1-aisle-01.zpl, … | The new labels in the order they're stuck on, for a ZPL printer with 4 by 2 inch stock. Each has the code, its barcode and the check number. Each aisle starts a new roll |
+| rolls.csv | Where each label of each roll goes, for the crew or a print shop |
+
+A label goes on its shelf's beam. If the shelf is high or over a tunnel, it has an up arrow and the
+level's name, and goes on the bay's upright at eye height. A slot's also has its own name, as in
+`LEVEL C SLOT 2`.
+
+The exit code is 1 if the layout or an installed label is refused, 2 for a wrong command line or a file
+that can't be read, and 3 if the folder, the list or the summary can't be written.
+
+## Time and memory
+
+Two million locations take about 11 seconds and 1.7 GB of memory to write, or 2 GB if they're all
+declared as installed. With two or three slots they take 15 to 25 seconds, and 0.2 GB more. Racks that
+are thousands of levels up or slots along, or a `nearby` in the thousands, make each location much
+slower: 40,000 on the 10,000th level take 6 seconds, and 10,000 in the 10,000th slot take 4.
+
+Many slots are slower too. Twelve aisles of 60 bays, six levels and 26 slots have 112,320 locations, and
+take about 10 seconds. Two such aisles of 20 bays take a second or two with 27 to 30 slots, or to be
+refused with 31. The tests allow a minute for the first, and ten seconds for the others.
+
 ## What's proved, and what's only tested
 
 These are proved of the list that every output is written from, for any layout that's accepted:
@@ -242,12 +314,3 @@ These are only tested, mostly against a plain model on generated layouts:
   barcodes the same files, on a few examples.
 - That a crash, a failing disk or a second run never leaves half a folder. A run that's killed may
   leave a hidden `.partial-tree-of-NAME` beside it, which the next run to that folder removes.
-
-Two million locations take about 11 seconds and 1.7 GB of memory to write, or 2 GB if they're all
-declared as installed. With two or three slots they take 15 to 25 seconds, and 0.2 GB more. Racks that
-are thousands of levels up or slots along, or a `nearby` in the thousands, make each location much
-slower: 40,000 on the 10,000th level take 6 seconds, and 10,000 in the 10,000th slot take 4.
-
-Many slots are slower too. Twelve aisles of 60 bays, six levels and 26 slots have 112,320 locations, and
-take about 10 seconds. Two such aisles of 20 bays take a second or two with 27 to 30 slots, or to be
-refused with 31. The tests allow a minute for the first, and ten seconds for the others.

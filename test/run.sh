@@ -1,7 +1,16 @@
 #!/bin/sh
 # Runs the built program, $PROGRAM, on the example in README.md. It starts in an empty folder.
 set -eu
-layout=$(dirname "$0")/../examples/acme.layout
+project=$(dirname "$0")/..
+layout=$project/examples/acme.layout
+
+# Each command that README.md shows after a $, apart from the build, prints the lines below it.
+mkdir readme
+cp -R "$project/examples" readme
+ln -s "$PROGRAM" readme/racklabels
+sed -n '/^    \$ /,/^$/s/^    //p' "$project/README.md" | grep -v '^\$ stet build' > shown
+grep -v '^\$ ' shown > expected
+sed -n 's/^\$ //p' shown | (cd readme && LC_ALL=C sh -e) | tr -d '\r' | diff expected -
 
 test "$("$PROGRAM" list "$layout" | grep -c ' AC-')" = 301
 
