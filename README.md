@@ -152,18 +152,6 @@ Slots on one beam are nearby, and so are all the slots of two beams that are nea
 program gives a slot no digit in the same position as those beside it on its beam, or the same slot
 right above or below. That comes before sound-alikes, and the beams across and in the next bays.
 
-**Choose `digits 3` for a site with slots that may change.** Two digits leave little room among
-installed labels: once they're up, there may be no numbers at all for closing a tunnel, even with two
-slots, and changing to three digits means replacing every label.
-
-With no labels installed, two slots fit the default settings, and three need `digits 3` or
-`nearby bays 2 levels 1`. Each of these is tested on twelve aisles of 60 bays and six levels, and much
-taller racks need `digits 3`.
-
-Small-parts shelving can have up to 30 slots, with `digits 3`, the default `nearby` and up to nine
-levels. If a site with more than three slots runs short of numbers, each beam draws on its own share of
-them, in a pattern that repeats. Keep the same `seed` when it grows, so that the pattern carries on.
-
 ### Compact barcodes
 
 `barcode compact` is for scanners that take only letters and digits. Each barcode then holds just
@@ -178,6 +166,39 @@ of one width, as in `aisles 01-12` and `{bay:2}`, keep them apart.
 An installed label is declared by its whole code, and isn't printed again because of this line. **The
 program can't tell which barcode an installed label carries.** To replace one that has the other kind,
 delete its row.
+
+## Choosing `digits`, `nearby` and `seed`
+
+**Choose a new `seed` for each new client.** A new pattern alone keeps the last client's numbers, which
+pickers may know by heart. Then keep that seed for as long as the client's labels are up.
+
+**Choose `digits 3` for a site with slots that may change.** Two digits leave little room among
+installed labels: once they're up, there may be no numbers at all for closing a tunnel, even with two
+slots, and changing to three digits means replacing every label.
+
+With no labels installed, two slots fit the default settings, and three need `digits 3` or
+`nearby bays 2 levels 1`. Each of these is tested on twelve aisles of 60 bays and six levels, and much
+taller racks need `digits 3`.
+
+Small-parts shelving can have up to 30 slots, with `digits 3`, the default `nearby` and up to nine
+levels. If a site with more than three slots runs short of numbers, each beam draws on its own share of
+them. The seed decides those shares, so a site that keeps its seed as it grows carries on with them.
+
+### Where the search gives up
+
+If the search finds no number for a location, it says so and writes nothing. `digits 3` gives it more
+numbers, a smaller `nearby` needs fewer, and another `seed` may be luckier. Undeclaring the installed
+labels near that location also makes room.
+
+It may give up, though numbers exist:
+- With two digits, on three slots and the default `nearby`.
+- Without slots, when racks have over 20 levels or `nearby` is wide. With three digits, that takes a
+  very wide one, such as 15 bays and 15 levels.
+- On shelving that uses nearly all the numbers, as 26 slots or more do on six levels, if it can't
+  keep to its shares. That's when the layout also has racks of over nine levels, or when installed
+  labels don't follow the shares, as after a change of `seed`.
+- On adding or replacing labels among crowded installed ones, as with slots and two digits. When new
+  locations are refused there, it's more often because no numbers fit.
 
 ## Installed labels
 
@@ -262,16 +283,8 @@ Once a layout has been read, the list is proved to be refused only in these case
 A list that was accepted is proved to be accepted again when all its own labels are declared, with
 cells that agree.
 
-**It isn't proved that numbers are found whenever they exist.** If the search gives up, it says so and
-writes nothing. It may give up, though numbers exist:
-- With two digits, on three slots and the default `nearby`.
-- Without slots, when racks have over 20 levels or `nearby` is wide. With three digits, that takes a
-  very wide one, such as 15 bays and 15 levels.
-- On shelving that uses nearly all the numbers, as 26 slots or more do on six levels, if it can't
-  follow one pattern. That's when the layout also has racks of over nine levels, or when installed
-  labels don't follow the pattern, as after a change of `seed`.
-- On adding or replacing labels among crowded installed ones, as with slots and two digits. When new
-  locations are refused there, it's more often because no numbers fit.
+**It isn't proved that numbers are found whenever they exist.** The known cases are under
+[Where the search gives up](#where-the-search-gives-up).
 
 These are proved of barcodes:
 - Each label has its whole code in print, and one barcode. With `full`, the barcode is made from the
@@ -310,7 +323,7 @@ These are only tested, mostly against a plain model on generated layouts:
 - The words of a refusal, and its advice.
 - Keeping sound-alikes and shared digits apart. That search isn't exhaustive either, so in crowded
   racks a few slots may share a digit though another numbering would avoid it.
-- That a layout with up to three slots, or none, gets the numbers that it always did, and one with full
-  barcodes the same files, on a few examples.
+- That a layout gets the same numbers and files from one version to the next, on a few examples with
+  and without slots and installed labels.
 - That a crash, a failing disk or a second run never leaves half a folder. A run that's killed may
   leave a hidden `.partial-tree-of-NAME` beside it, which the next run to that folder removes.
