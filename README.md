@@ -208,6 +208,9 @@ can be repeated.
 rolls.csv won't do in place of import.csv, since it has only one run's new labels. So a file that has
 both the columns `roll` and `position`, in any case, is refused, even if it has no rows.
 
+An import.csv that's cut at the end of a row is accepted, and the lost rows get new labels, so check the
+summary's count of installed labels.
+
 If the file has any of the columns `aisle`, `side`, `bay`, `level`, `slot` and `from_front`, each such
 cell has to agree with the location that the row's code names today. Case, spaces around the cell and
 a number's leading zeros are ignored, and a blank cell says nothing. With no `slots` line, the column
@@ -235,6 +238,8 @@ A label goes on its shelf's beam. If the shelf is high or over a tunnel, it has 
 level's name, and goes on the bay's upright at eye height. A slot's also has its own name, as in
 `LEVEL C SLOT 2`.
 
+The `--out` folder may exist already if it's empty, but it doesn't keep its permissions.
+
 The exit code is 1 if the layout or an installed label is refused, 2 for a wrong command line or a file
 that can't be read, and 3 if the folder, the list or the summary can't be written.
 
@@ -248,6 +253,9 @@ slower: 40,000 on the 10,000th level take 6 seconds, and 10,000 in the 10,000th 
 Many slots are slower too. Twelve aisles of 60 bays, six levels and 26 slots have 112,320 locations, and
 take about 10 seconds. Two such aisles of 20 bays take a second or two with 27 to 30 slots, or to be
 refused with 31. The tests allow a minute for the first, and ten seconds for the others.
+
+One beam with many slots slows the whole site: 200,000 locations with two slots and `digits 3` take 2
+seconds to write, and 10 once a single beam has 40 slots.
 
 ## What's proved, and what's only tested
 
