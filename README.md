@@ -170,7 +170,7 @@ delete its row.
 ## Choosing `digits`, `nearby` and `seed`
 
 **Choose a new `seed` for each new client.** A new pattern alone keeps the last client's numbers, which
-pickers may know by heart. Then keep that seed for as long as the client's labels are up.
+pickers may know by heart. Then keep that seed as the client's racks grow.
 
 **Choose `digits 3` for a site with slots that may change.** Two digits leave little room among
 installed labels: once they're up, there may be no numbers at all for closing a tunnel, even with two
@@ -186,9 +186,9 @@ them. The seed decides those shares, so a site that keeps its seed as it grows c
 
 ### Where the search gives up
 
-If the search finds no number for a location, it says so and writes nothing. `digits 3` gives it more
-numbers, a smaller `nearby` needs fewer, and another `seed` may be luckier. Undeclaring the installed
-labels near that location also makes room.
+If the search finds no number for a location, it says so and writes nothing. To make room, undeclare
+the installed labels near that location, choose `digits 3` with none installed, or make `nearby` smaller.
+Failing those, another `seed` may be luckier.
 
 It may give up, though numbers exist:
 - With two digits, on three slots and the default `nearby`.
@@ -203,7 +203,7 @@ It may give up, though numbers exist:
 ## Installed labels
 
 `--installed` takes a CSV file with the columns `location` and `check`. It works with both commands, and
-can be repeated.
+can be repeated. Each number has to have as many digits as the layout's `digits` says.
 
 rolls.csv won't do in place of import.csv, since it has only one run's new labels. So a file that has
 both the columns `roll` and `position`, in any case, is refused, even if it has no rows.
@@ -236,7 +236,7 @@ at all:
 
 A label goes on its shelf's beam. If the shelf is high or over a tunnel, it has an up arrow and the
 level's name, and goes on the bay's upright at eye height. A slot's also has its own name, as in
-`LEVEL C SLOT 2`.
+`LEVEL C SLOT 2`. A label holds a code of up to 31 characters, and `write` refuses a longer one.
 
 The `--out` folder may exist already if it's empty, but it doesn't keep its permissions.
 
